@@ -1,0 +1,18 @@
+// Everything in the plane sits on a fine grid of whole numbers. So "is this the same place?" and
+// "which side of the path is it on?" have exact answers, with no rounding.
+
+pub const steps_per_unit = 1000
+
+// The grid reaches well beyond the board, since a curve can bulge past its handles.
+pub const reach = 16_000
+
+pub type Coordinate = Int where -reach <= it <= reach
+
+// x is the real part and y is the imaginary part, so y points up.
+pub data Point { x: Coordinate, y: Coordinate }
+
+// This is positive if `point` is to the left of the line from `from` to `to`, negative if it's to
+// the right, and zero if it's on the line. Its size is twice the area of their triangle.
+pub fn side(from: Point, to: Point, point: Point) -> Int {
+  (from.x - point.x) * (to.y - point.y) - (from.y - point.y) * (to.x - point.x)
+}
