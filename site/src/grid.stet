@@ -16,3 +16,7 @@ pub data Point { x: Coordinate, y: Coordinate }
 pub fn side(from: Point, to: Point, point: Point) -> Int {
   (from.x - point.x) * (to.y - point.y) - (from.y - point.y) * (to.x - point.x)
 }
+
+pub fn Point.squared_distance(self, other: Point) -> Int {
+  (other.x - @x) * (other.x - @x) + (other.y - @y) * (other.y - @y)
+}
