@@ -1,3 +1,4 @@
+import ./complex { Complex }
 import ./grid { Point }
 import ./marks { Index, Mark, Name, Order }
 
@@ -12,4 +13,20 @@ pub fn pole(index: Index, x: F64, y: F64, order: Order = 1) -> Mark {
 
 pub fn zero(index: Index, x: F64, y: F64, order: Order = 1) -> Mark {
   Mark { name: Name { kind: :zero, index }, at: point(x, y), order }
+}
+
+pub fn is_about(value: Complex, re: F64, im: F64) -> Bool {
+  (value - Complex { re, im }).abs() < 1e-9
+}
+
+// Generated marks have few places to choose from, so they often stack up and cancel.
+pub type Spot = Int where -2 <= it <= 2
+pub data Sample { is_pole: Bool, x: Spot, y: Spot, order: Order }
+
+pub fn marks_of(samples: [Sample], spacing: F64) -> List<Mark> {
+  List.filled_by(min(samples.size, 8), index => {
+    Sample { is_pole, x, y, order } = samples[index]
+    name = Name { kind: if is_pole { :pole } else { :zero }, index }
+    Mark { name, at: point(F64(x) * spacing, F64(y) * spacing), order }
+  })
 }
