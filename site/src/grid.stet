@@ -20,3 +20,15 @@ pub fn side(from: Point, to: Point, point: Point) -> Int {
 pub fn Point.squared_distance(self, other: Point) -> Int {
   (other.x - @x) * (other.x - @x) + (other.y - @y) * (other.y - @y)
 }
+
+// The board is the part of the plane where things can be placed, all of which is on the screen.
+pub const board_x = 3900
+pub const board_y = 2900
+
+pub fn Point.is_on_board(self) -> Bool { @x.abs() <= board_x and @y.abs() <= board_y }
+
+pub fn nearest_on_board(x: Int, y: Int) -> Point {
+  claim result.is_on_board()
+
+  Point { x: x.clamp(-board_x, board_x), y: y.clamp(-board_y, board_y) }
+}

@@ -1,4 +1,6 @@
 import ./complex { Complex }
+import ./contour { Contour }
+import ./spline { Handle }
 import ./grid { Point }
 import ./marks { Index, Mark, Name, Order }
 
@@ -29,4 +31,9 @@ pub fn marks_of(samples: [Sample], spacing: F64) -> List<Mark> {
     name = Name { kind: if is_pole { :pole } else { :zero }, index }
     Mark { name, at: point(F64(x) * spacing, F64(y) * spacing), order }
   })
+}
+
+pub fn circle(x: F64, y: F64, radius: F64) -> Contour {
+  places = [point(x + radius, y), point(x, y + radius), point(x - radius, y), point(x, y - radius)]
+  Contour { handles: places.map(at => Handle { at }) }
 }

@@ -1,0 +1,74 @@
+// The closed curve that a person pulls about by its handles.
+import ./grid { Point, board_x, board_y, nearest_on_board }
+import ./spline { Handle, span }
+
+pub const fewest_handles = 3
+pub const most_handles = 40
+
+pub type Handles = List<Handle> where fewest_handles <= it.size <= most_handles
+
+// Reversing flips a flag and leaves the handles alone, so rounding can't nudge the curve.
+pub data Contour { handles: Handles, is_reversed: Bool = false }
+
+fn curve_through(handles: [Handle]) -> List<Point> {
+  var points = List<Point>()
+  for index in 0..handles.size { points.append(span(handles, index)) }
+  points
+}
+
+// These points are the path. The same ones are drawn, counted and integrated along.
+pub fn Contour.path(self) -> List<Point> {
+  points = curve_through(@handles)
+  if @is_reversed { points.reversed() } else { points }
+}
+
+pub fn Contour.reversed(self) -> Contour {
+  claim result.path() == @path().reversed()
+
+  Contour { ..self, is_reversed: not @is_reversed }
+}
+
+pub fn Contour.move_handle(edit self, index: Size, to: Point) {
+  @handles[index] = Handle { ..@handles[index], at: nearest_on_board(to.x, to.y) }
+}
+
+// Slides the whole curve, keeping its shape, until a handle meets the edge of the board.
+pub fn Contour.shift(edit self, right: Int, up: Int) {
+  var dx = right, dy = up
+  for handle in @handles {
+    dx = dx.clamp(-board_x - handle.at.x, board_x - handle.at.x)
+    dy = dy.clamp(-board_y - handle.at.y, board_y - handle.at.y)
+  }
+
+  @handles = @handles.map(handle => Handle {
+    ..handle,
+    at: Point { x: handle.at.x + dx, y: handle.at.y + dy },
+  })
+}
+
+// A point of the curve, and the handle that it comes after.
+pub data Spot { at: Point, after: Size }
+
+pub fn Contour.nearest_spot(self, to: Point) -> Spot {
+  var nearest = Spot { at: @handles[0].at, after: 0 }
+  for after in 0..@handles.size {
+    for at in span(@handles, after) {
+      if at.squared_distance(to) < nearest.at.squared_distance(to) { nearest = Spot { at, after } }
+    }
+  }
+
+  nearest
+}
+
+// Returns the new handle's index, or none if there are too many already.
+pub fn Contour.add_handle(edit self, spot: Spot) -> Size? {
+  if @handles.size == most_handles { return none }
+  @handles.insert(spot.after + 1, Handle { at: nearest_on_board(spot.at.x, spot.at.y) })
+  spot.after + 1
+}
+
+pub fn Contour.can_lose_handle(self) -> Bool { @handles.size > fewest_handles }
+
+pub fn Contour.remove_handle(edit self, index: Size) {
+  if @can_lose_handle() { _ = @handles.remove(index) }
+}
