@@ -1,0 +1,22 @@
+import math { pi }
+
+import ./helpers { circle, is_about, point, pole, zero }
+import ./marks { factors }
+
+test "1 / z gains a quarter turn along each side of a square" {
+  square = [point(1, -1), point(1, 1), point(-1, 1), point(-1, -1)]
+  integral = integrate(factors([pole(0, 0, 0)]), square)
+  expect integral.trail.size == 5
+  for sides, total in integral.trail { expect is_about(total, 0, F64(sides) * pi / 2.0) }
+  expect is_about(integral.value, 0, 2.0 * pi)
+}
+
+test "a long edge that skims a triple pole is still accurate" {
+  sliver = [point(-3.9, -0.1), point(3.9, -0.1), point(0, 2)]
+  expect is_about(integrate(factors([pole(0, 0, 0, order: 3)]), sliver).value, 0, 0)
+}
+
+test "a path can go right through a cancelled pole" {
+  cancelled = factors([pole(0, 1, 0), zero(0, 1, 0)])
+  expect is_about(integrate(cancelled, circle(0, 0, 1).path()).value, 0, 0)
+}
