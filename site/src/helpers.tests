@@ -37,3 +37,15 @@ pub fn circle(x: F64, y: F64, radius: F64) -> Contour {
   places = [point(x + radius, y), point(x, y + radius), point(x - radius, y), point(x, y - radius)]
   Contour { handles: places.map(at => Handle { at }) }
 }
+
+pub type Tenths = Int where -29 <= it <= 29
+pub type Outline = List<(Tenths, Tenths, Bool)> where 3 <= it.size <= 8
+
+pub fn contour_of(outline: Outline) -> Contour {
+  Contour {
+    handles: outline.map(((x, y, is_corner)) => Handle {
+      at: Point { x: x * 100, y: y * 100 },
+      is_corner,
+    }),
+  }
+}

@@ -1,0 +1,91 @@
+// All that the page reports about one function and one path.
+import math { pi }
+
+import ./clearance { grazes }
+import ./complex { Complex }
+import ./contour { Contour }
+import ./exact { Fraction, Gaussian }
+import ./grid { Point }
+import ./marks { net_order, pole_name_at }
+import ./quadrature { Integral, integrate }
+import ./rational { Pole, Rational }
+import ./winding { reversing_negates, turns, winding_number }
+
+// One pole's part in the sum. It has no winding number while the path is too close to it.
+pub data Term { pole: Pole, winding: Int? }
+
+// Every value of the integral is an exact multiple of π.
+pub data Value { times_pi: Fraction }
+
+pub type Outcome =
+  | withheld(too_close: List<Text>)
+  | found(by_residues: Value, by_sampling: Integral)
+
+pub data Reading { terms: List<Term>, outcome: Outcome }
+
+pub fn Value.rounded(self) -> Complex { @times_pi.rounded() * pi }
+
+pub fn Value.minus(self, other: Value) -> Value {
+  Value { times_pi: @times_pi.minus(other.times_pi) }
+}
+
+// This is 2πi times the winding number times the residue.
+pub fn contribution(pole: Pole, winding: Int) -> Value {
+  Value { times_pi: pole.residue.times(Gaussian(0, 2 * winding)) }
+}
+
+fn term_for(pole: Pole, path: [Point]) -> Term {
+  Term { pole, winding: if grazes(path, pole.at) { none } else { winding_number(path, pole.at) } }
+}
+
+pub fn Reading.new(function: Rational, path: [Point]) -> Reading {
+  // Every pole is listed, with its winding number unless the path is too close to it.
+  claim result.terms.size == function.poles.size
+  claim every i, term in result.terms {
+    term.pole == function.poles[i]
+      and if grazes(path, term.pole.at) {
+        term.winding is none
+      } else {
+        term.winding == turns(path, term.pole.at)
+      }
+  }
+
+  // There's never a value while the path is too close to a pole, and that pole is named.
+  claim every at: Point {
+    if net_order(function.marks, at) < 0 and grazes(path, at) {
+      result.outcome is :withheld(names) and names.has(pole_name_at(function.marks, at))
+    }
+  }
+
+  // The value is withheld for no other reason, and no other pole is blamed.
+  claim if result.outcome is :withheld(names) {
+    not names.is_empty() and every name in names {
+      any pole in function.poles { pole.name == name and grazes(path, pole.at) }
+    }
+  }
+
+  terms = function.poles.map(pole => term_for(pole, path))
+  too_close = terms.filter(term => term.winding is none).map(term => term.pole.name)
+  if not too_close.is_empty() { return Reading { terms, outcome: :withheld(too_close) } }
+  Reading { terms, outcome: :found(sum_of(terms), integrate(function.factors, path)) }
+}
+
+fn sum_of(terms: [Term]) -> Value {
+  var times_pi = Fraction.zero()
+  for term in terms {
+    count = term.winding else panic("a sum needs every winding number")
+    times_pi = times_pi.plus(contribution(term.pole, count).times_pi)
+  }
+
+  Value { times_pi }
+}
+
+pub fn Reading.value(self) -> Value? {
+  if @outcome is :found(value, _) { value } else { none }
+}
+
+pub proof fn reversing_the_contour_negates_every_winding(curve: Contour, pole: Point) {
+  claim turns(curve.reversed().path(), pole) == -turns(curve.path(), pole)
+
+  reversing_negates(curve.path(), pole)
+}
