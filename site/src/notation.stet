@@ -56,7 +56,7 @@ fn sum_of_parts(re: Str, im: Str) -> Text {
   "{re} + {multiple(im, "i")}"
 }
 
-fn multiple(count: Str, symbol: Str) -> Text {
+pub fn multiple(count: Str, symbol: Str) -> Text {
   match count {
     "1" => symbol
     "−1" => "−{symbol}"

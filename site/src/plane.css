@@ -1,0 +1,52 @@
+.plane {
+  position: relative;
+  container-type: inline-size;
+  overflow: hidden;
+  border-radius: 12px;
+  background: var(--night);
+  box-shadow: 0 0 0 1px var(--border);
+}
+
+svg { position: relative; display: block; width: 100%; user-select: none; }
+
+.axes line { stroke: #ffffff12; }
+.axes .axis { stroke: #ffffff55; }
+.axes text { fill: #ffffffa0; font: 14px var(--font-math); }
+
+.curve polygon { fill: none; stroke-linejoin: round; vector-effect: non-scaling-stroke; }
+.curve { color: white; }
+.curve.withheld { color: var(--alarm); }
+.casing { stroke: #0007; stroke-width: 6; }
+.line { stroke: currentColor; stroke-width: 2.5; }
+.arrow { fill: currentColor; }
+
+.knob rect { fill: var(--night); stroke: white; stroke-width: 2.5; }
+
+.label {
+  fill: currentColor;
+  font: 600 16px var(--font-sans);
+  stroke: #080a12d0;
+  stroke-width: 4;
+  stroke-linejoin: round;
+  paint-order: stroke;
+}
+
+.halo { color: white; }
+.halo.enclosed { color: var(--pole); }
+.halo.too-close { color: var(--alarm); }
+.zone { fill: var(--night); stroke: currentColor; stroke-width: 1; }
+.glow { fill: currentColor; opacity: 0; transition: opacity 150ms; }
+.enclosed .glow { opacity: 0.25; }
+.too-close .glow { opacity: 0.55; }
+
+.marker { fill: none; stroke: currentColor; stroke-width: 2.5; stroke-linecap: round; }
+.marker.pole { color: var(--pole); }
+.marker.zero { color: var(--zero); }
+.marker.cancelled { color: #b4bacb; }
+.order { stroke-width: 1.5; }
+
+/* On a small screen the plane shrinks, so its symbols are drawn larger to make up for it. */
+@container (width < 520px) {
+  .glyph { scale: 1.6; }
+  .axes text { font-size: 22px; }
+}

@@ -1,0 +1,137 @@
+// The picture of the complex plane.
+import ./bench
+import ./clearance
+import ./drawing { height, unit, width }
+import ./grid { Point }
+import ./marks { Mark, power_at }
+import ./notation
+import ./reading { Term }
+import ./spline { Handle }
+
+pub view Plane() {
+  <div class="plane">
+    <svg
+      id="plane"
+      viewBox="{-width / 2.0} {-height / 2.0} {width} {height}"
+      role="group"
+      aria-label="The complex plane"
+    >
+      <Axes/>
+      <Curve/>
+      for term in bench.reading.terms key term.pole.name { <Halo term={term}/> }
+      for index, handle in bench.scene.contour.handles key index { <Knob handle={handle}/> }
+      for mark in bench.scene.marks key mark.name.full() { <Marker mark={mark}/> }
+    </svg>
+  </div>
+}
+
+view Axes() {
+  <g class="axes" aria-hidden="true">
+    for n in -3..=3 {
+      at = F64(n) * unit
+      <line class.axis={n == 0} x1={at} x2={at} y1={-height / 2.0} y2={height / 2.0}/>
+      if n != 0 {
+        <text x={at + 5.0} y="0" dy="1.2em">{notation.whole(n)}</text>
+      }
+    }
+    for n in -2..=2 {
+      at = -F64(n) * unit
+      <line class.axis={n == 0} y1={at} y2={at} x1={-width / 2.0} x2={width / 2.0}/>
+      if n != 0 {
+        <text x="6" y={at} dy="1.2em">{notation.multiple(notation.whole(n), "i")}</text>
+      }
+    }
+    <text x={width / 2.0 - 8.0} y="-8" text-anchor="end">"Re z"</text>
+    <text x="8" y={-height / 2.0} dy="1.4em">"Im z"</text>
+  </g>
+}
+
+view Curve() {
+  live points = drawing.points(bench.path)
+
+  <g class="curve" class.withheld={bench.reading.value() is none}>
+    <polygon class="casing" points={@points}/>
+    <polygon class="line" points={@points}/>
+    for i, arrow in drawing.arrows(bench.path) key i {
+      <g
+        class="arrow"
+        transform="translate({drawing.x(arrow.at)} {drawing.y(arrow.at)}) rotate({arrow.degrees})"
+      >
+        <path class="glyph" d="M8 0 L-6 -7 L-3 0 L-6 7Z"/>
+      </g>
+    }
+  </g>
+}
+
+// The zone that the path has to keep out of, with the pole's name and winding number.
+view Halo(term: Term) {
+  <g
+    class="halo"
+    class.too-close={term.winding is none}
+    class.enclosed={(term.winding else 0) != 0}
+    transform="translate({drawing.x(term.pole.at)} {drawing.y(term.pole.at)})"
+    aria-hidden="true"
+  >
+    <circle class="glow" r="22"/>
+    <circle class="zone" r={drawing.length(clearance.radius)}/>
+    <Label at={term.pole.at}>
+      {term.pole.name}
+      if term.winding is some(count) and count != 0 {
+        <tspan class="count">" {if count > 0 { "↺" } else { "↻" }} {notation.signed(count)}"</tspan>
+      }
+    </Label>
+  </g>
+}
+
+// A label goes above and to the right, unless that would run off the picture.
+view Label(at: Point, is_below: Bool = false, children: view()) {
+  live is_on_left = drawing.x(at) > width / 2.0 - 1.5 * unit
+  live is_lowered = if drawing.y(at).abs() > height / 2.0 - unit / 2.0 {
+    at.y > 0
+  } else {
+    is_below
+  }
+
+  <text
+    class="label glyph"
+    x={if @is_on_left { -13 } else { 13 }}
+    y={if @is_lowered { 24 } else { -13 }}
+    text-anchor={if @is_on_left { "end" } else { "start" }}
+  >
+    children()
+  </text>
+}
+
+view Knob(handle: Handle) {
+  <g class="knob" transform="translate({drawing.x(handle.at)} {drawing.y(handle.at)})">
+    <rect
+      class="glyph"
+      x="-6"
+      y="-6"
+      width="12"
+      height="12"
+      rx={if handle.is_corner { 1 } else { 6 }}
+    />
+  </g>
+}
+
+view Marker(mark: Mark) {
+  // What's left at this place is nothing, or is of the other kind.
+  live is_cancelled = power_at(bench.scene.marks, mark.at) * mark.power() <= 0
+
+  <g
+    class="marker {mark.name.kind.name}"
+    class.cancelled={@is_cancelled}
+    transform="translate({drawing.x(mark.at)} {drawing.y(mark.at)})"
+  >
+    <g class="glyph">
+      if mark.name.kind == :pole { <path d="M-5 -5 L5 5 M-5 5 L5 -5"/> } else { <circle r="8"/> }
+      for ring in 1..mark.order { <circle class="order" r={10 + 4 * ring}/> }
+    </g>
+    if mark.name.kind == :zero {
+      <Label at={mark.at} is_below={true}>{mark.name.short()}</Label>
+    } else if @is_cancelled {
+      <Label at={mark.at}>"{mark.name.short()} cancelled"</Label>
+    }
+  </g>
+}
