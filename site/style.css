@@ -11,4 +11,17 @@
   --font-math: "STIX Two Text", Cambria, "Times New Roman", "Liberation Serif", serif;
 }
 
-body { background: var(--night); }
+:root, .dark {
+  --background: var(--night);
+  --card: var(--panel);
+  --popover: var(--panel);
+  --border: #262d45;
+}
+
+.panel {
+  --background: var(--panel);
+  padding: 12px 16px;
+  border: 1px solid var(--border);
+  border-radius: 12px;
+  background: var(--panel);
+}

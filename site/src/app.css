@@ -11,7 +11,8 @@ main {
   gap: 20px;
 }
 
-.stage { display: grid; grid-template-columns: minmax(0, 1fr); gap: 10px; }
+.stage, .results { display: grid; grid-template-columns: minmax(0, 1fr); gap: 10px; }
+.ledger { padding-block: 2px; }
 
 @media (width < 980px) {
   .app { padding-inline: 10px; }

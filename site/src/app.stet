@@ -1,4 +1,6 @@
 import ./plane { Plane }
+import ./pole_table { PoleTable }
+import ./readout { Readout }
 
 view Page() {
   <div class="app dark">
@@ -7,6 +9,10 @@ view Page() {
     </header>
     <main>
       <div class="stage"><Plane/></div>
+      <div class="results">
+        <Readout/>
+        <div class="panel ledger"><PoleTable/></div>
+      </div>
     </main>
   </div>
 }

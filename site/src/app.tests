@@ -8,3 +8,16 @@ test "the plane shows each mark in its place, with y pointing up" {
   expect tab.attribute(css(".marker.zero"), "transform") == "translate(-300 -100)"
   expect (tab.attribute(css(".curve .line"), "points") else "").starts_with("60,-20 ")
 }
+
+// The function is (z + 3 - i) / ((z + 1)(z - 1 - i)(z - 1 + i)). By hand, its residue at -1 is
+// (2 - i) / 5, at 1 + i is 4 / (-2 + 4i), and at 1 - i is (4 - 2i) / (-2 - 4i).
+test "the first screen shows the function, each residue and both values" {
+  tab = open_tab("/")
+  expect tab.texts(css(".above span")) == ["(z + 3 − i)"]
+  expect tab.texts(css(".below span")) == ["(z + 1)", "(z − 1 − i)", "(z − 1 + i)"]
+  expect tab.texts(css("tbody tr"))
+    == ["A at −1 +1 0.4 − 0.2i (2 + 4i)π/5", "B at 1 + i 0 −0.4 − 0.8i 0", "C at 1 − i 0 i 0"]
+  expect tab.texts(css(".value")) == ["= (2 + 4i)π/5"]
+  expect tab.texts(css(".readout dd")) == ["1.256637 + 2.513274i", "1.256637 + 2.513274i"]
+  expect tab.has_text(css(".verdict"), "They agree.")
+}

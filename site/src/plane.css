@@ -47,6 +47,6 @@ svg { position: relative; display: block; width: 100%; user-select: none; }
 
 /* On a small screen the plane shrinks, so its symbols are drawn larger to make up for it. */
 @container (width < 520px) {
-  .glyph { scale: 1.6; }
+  .symbol { scale: 1.6; }
   .axes text { font-size: 22px; }
 }

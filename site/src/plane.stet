@@ -57,7 +57,7 @@ view Curve() {
         class="arrow"
         transform="translate({drawing.x(arrow.at)} {drawing.y(arrow.at)}) rotate({arrow.degrees})"
       >
-        <path class="glyph" d="M8 0 L-6 -7 L-3 0 L-6 7Z"/>
+        <path class="symbol" d="M8 0 L-6 -7 L-3 0 L-6 7Z"/>
       </g>
     }
   </g>
@@ -93,7 +93,7 @@ view Label(at: Point, is_below: Bool = false, children: view()) {
   }
 
   <text
-    class="label glyph"
+    class="label symbol"
     x={if @is_on_left { -13 } else { 13 }}
     y={if @is_lowered { 24 } else { -13 }}
     text-anchor={if @is_on_left { "end" } else { "start" }}
@@ -105,7 +105,7 @@ view Label(at: Point, is_below: Bool = false, children: view()) {
 view Knob(handle: Handle) {
   <g class="knob" transform="translate({drawing.x(handle.at)} {drawing.y(handle.at)})">
     <rect
-      class="glyph"
+      class="symbol"
       x="-6"
       y="-6"
       width="12"
@@ -124,7 +124,7 @@ view Marker(mark: Mark) {
     class.cancelled={@is_cancelled}
     transform="translate({drawing.x(mark.at)} {drawing.y(mark.at)})"
   >
-    <g class="glyph">
+    <g class="symbol">
       if mark.name.kind == :pole { <path d="M-5 -5 L5 5 M-5 5 L5 -5"/> } else { <circle r="8"/> }
       for ring in 1..mark.order { <circle class="order" r={10 + 4 * ring}/> }
     </g>

@@ -58,6 +58,14 @@ pub fn integrate(factors: Factors, path: [Point]) -> Integral {
 // How far the value may be from the truth through rounding alone.
 pub fn Integral.uncertainty(self) -> F64 { @size * tolerance }
 
+// The value, with 0 for a part that's too small to tell from a rounding error.
+pub fn Integral.without_noise(self) -> Complex {
+  Complex {
+    re: if @value.re.abs() <= @uncertainty() { 0.0 } else { @value.re },
+    im: if @value.im.abs() <= @uncertainty() { 0.0 } else { @value.im },
+  }
+}
+
 fn refined(factors: Factors, from: Complex, to: Complex, rough: Piece, halvings: Int) -> Piece {
   middle = (from + to) / 2.0
   (first, second) = (sampled(factors, from, middle), sampled(factors, middle, to))

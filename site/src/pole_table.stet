@@ -1,0 +1,57 @@
+// A row for each pole, which shows what it adds to the integral.
+import fields
+import extra/data_table
+
+import ./bench
+import ./complex { Complex }
+import ./notation
+import ./reading { Term, contribution }
+
+data Row { pole: Text, place: Text, order: Int, winding: Int?, residue: Text, adds: Text }
+Row is fields.Fields
+
+fn row_for(term: Term) -> Row {
+  Row {
+    pole: term.pole.name,
+    place: notation.decimal(Complex.at(term.pole.at)),
+    order: term.pole.order,
+    winding: term.winding,
+    residue: notation.decimal(term.pole.residue.rounded(), digits: 3),
+    adds: term.winding.map(count => notation.briefly(contribution(term.pole, count))) else "?",
+  }
+}
+
+pub view PoleTable() {
+  live columns = [
+    data_table.column("pole", "Pole", sortable: false),
+    data_table.column("winding", "Winding n", sortable: false),
+    data_table.column("residue", "Residue R", sortable: false, numeric: true),
+    data_table.column("adds", "Adds 2πi·n·R", sortable: false, numeric: true),
+  ]
+  live rows = bench.reading.terms.map(row_for).sorted_by(row => row.pole)
+  live table = data_table.table(@rows, row => row.pole, @columns)
+
+  <data_table.Table
+    table={@table}
+    label="Poles"
+    class="poles"
+    cards={false}
+    empty="This function has no poles, so every closed path gives 0."
+  >
+    view cell(row, field) {
+      match field {
+        "pole" => {
+          <b class.enclosed={(row.winding else 0) != 0}>{row.pole}</b>
+          <span class="muted">
+            " at {row.place}" if row.order > 1 { ", order {row.order}" }
+          </span>
+        }
+        "winding" => match row.winding {
+          some(count) => <b class.enclosed={count != 0}>{notation.signed(count)}</b>
+          none => <b class="too-close">"too close"</b>
+        }
+        else => "{@table.cell_text(row, field)}"
+      }
+    }
+  </data_table.Table>
+}
