@@ -11,6 +11,17 @@ pub fn length(steps: Int) -> F64 { F64(steps) * unit / F64(steps_per_unit) }
 pub fn x(point: Point) -> F64 { length(point.x) }
 pub fn y(point: Point) -> F64 { length(-point.y) }
 
+// These two are for an event on the picture, which may be shown at any size.
+pub fn point_under(event: PointerEvent) -> Point {
+  re = (event.x / event.width - 0.5) * width / unit
+  im = (0.5 - event.y / event.height) * height / unit
+  Complex { re, im }.nearest_point()
+}
+
+pub fn steps_across(pixels: F64, event: PointerEvent) -> Int {
+  Complex { re: pixels / event.width * width / unit }.nearest_point().x
+}
+
 // The `points` of an SVG polygon.
 pub fn points(path: [Point]) -> Text { path.map(point => "{x(point)},{y(point)}").join(" ") }
 

@@ -21,6 +21,10 @@ pub fn Point.squared_distance(self, other: Point) -> Int {
   (other.x - @x) * (other.x - @x) + (other.y - @y) * (other.y - @y)
 }
 
+pub fn Point.is_within(self, distance: Int, other: Point) -> Bool {
+  @squared_distance(other) <= distance * distance
+}
+
 // The board is the part of the plane where things can be placed, all of which is on the screen.
 pub const board_x = 3900
 pub const board_y = 2900

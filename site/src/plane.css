@@ -7,7 +7,18 @@
   box-shadow: 0 0 0 1px var(--border);
 }
 
-svg { position: relative; display: block; width: 100%; user-select: none; }
+svg {
+  position: relative;
+  display: block;
+  width: 100%;
+  outline: none;
+  cursor: move;
+  user-select: none;
+  touch-action: none;
+}
+
+.curve, .knob, .marker, .halo { cursor: grab; }
+svg.dragging, svg.dragging * { cursor: grabbing; }
 
 .axes line { stroke: #ffffff12; }
 .axes .axis { stroke: #ffffff55; }
@@ -21,6 +32,7 @@ svg { position: relative; display: block; width: 100%; user-select: none; }
 .arrow { fill: currentColor; }
 
 .knob rect { fill: var(--night); stroke: white; stroke-width: 2.5; }
+.knob.selected rect, .knob:hover rect { fill: white; }
 
 .label {
   fill: currentColor;

@@ -5,6 +5,7 @@ import ./drawing { height, unit, width }
 import ./grid { Point }
 import ./marks { Mark, power_at }
 import ./notation
+import ./pointer
 import ./reading { Term }
 import ./spline { Handle }
 
@@ -15,11 +16,20 @@ pub view Plane() {
       viewBox="{-width / 2.0} {-height / 2.0} {width} {height}"
       role="group"
       aria-label="The complex plane"
+      tabindex="-1"
+      class.dragging={pointer.is_dragging}
+      on.pointerdown={pointer.down(event)}
+      on.pointermove={pointer.move(event)}
+      on.pointerup={pointer.up(event)}
+      on.pointercancel={pointer.cancel()}
+      on.keydown.escape={pointer.cancel()}
     >
       <Axes/>
       <Curve/>
       for term in bench.reading.terms key term.pole.name { <Halo term={term}/> }
-      for index, handle in bench.scene.contour.handles key index { <Knob handle={handle}/> }
+      for index, handle in bench.scene.contour.handles key index {
+        <Knob index={index} handle={handle}/>
+      }
       for mark in bench.scene.marks key mark.name.full() { <Marker mark={mark}/> }
     </svg>
   </div>
@@ -102,8 +112,12 @@ view Label(at: Point, is_below: Bool = false, children: view()) {
   </text>
 }
 
-view Knob(handle: Handle) {
-  <g class="knob" transform="translate({drawing.x(handle.at)} {drawing.y(handle.at)})">
+view Knob(index: Size, handle: Handle) {
+  <g
+    class="knob"
+    class.selected={bench.selected == :handle(index)}
+    transform="translate({drawing.x(handle.at)} {drawing.y(handle.at)})"
+  >
     <rect
       class="symbol"
       x="-6"
@@ -121,6 +135,7 @@ view Marker(mark: Mark) {
 
   <g
     class="marker {mark.name.kind.name}"
+    class.selected={bench.selected == :mark(mark.name)}
     class.cancelled={@is_cancelled}
     transform="translate({drawing.x(mark.at)} {drawing.y(mark.at)})"
   >

@@ -1,0 +1,61 @@
+// What a press on the plane takes hold of, and where a drag then puts it.
+import ./grid { Point, nearest_on_board }
+import ./marks { Mark }
+import ./scene { Piece, Scene }
+
+// Marks land on multiples of 0.05, which keeps the formula short.
+pub const snap_steps = 50
+
+// A mark that comes this near to another lands right on it, so that they're easy to cancel.
+const magnet_steps = 140
+
+pub data Grip {
+  // The scene at the press. If that was on the bare curve, this has a new handle there.
+  scene: Scene,
+  piece: Piece,
+  pressed_at: Point,
+}
+
+// `reach` is how far from a piece a press can be and still take it. A press that's near nothing
+// takes the whole path.
+pub fn Grip.new(start: Scene, at: Point, reach: Int, selected: Piece?) -> Grip {
+  var grip = Grip { scene: start, piece: :path, pressed_at: at }
+  if nearest_piece(start, at, reach, selected) is some(piece) { return Grip { ..grip, piece } }
+
+  spot = start.contour.nearest_spot(at)
+  if spot.at.is_within(reach, at) and grip.scene.contour.add_handle(spot) is some(index) {
+    grip.piece = :handle(index)
+  }
+
+  grip
+}
+
+// Of several pieces at one place, this prefers the selected one, and then the latest mark.
+fn nearest_piece(among: Scene, at: Point, reach: Int, selected: Piece?) -> Piece? {
+  var places: List<(Piece, Point)> =
+    among.marks.reversed().map(mark => (Piece.mark(mark.name), mark.at))
+  for index, handle in among.contour.handles { places.push((:handle(index), handle.at)) }
+  places.retain(((_, place)) => place.is_within(reach, at))
+  (try places.min_by(((piece, place)) => (place.squared_distance(at), selected != piece))).0
+}
+
+// The scene with the pointer at `to`. It's worked out from the press, so errors can't build up.
+pub fn Grip.pulled(self, to: Point) -> Scene {
+  var moved = @scene
+  moved.move_by(@piece, to.x - @pressed_at.x, to.y - @pressed_at.y)
+  if @piece is :mark(name) {
+    others = @scene.marks.filter(mark => mark.name != name)
+    moved.change_mark(name, mark => Mark { ..mark, at: landing(mark.at, others) })
+  }
+
+  moved
+}
+
+// Where a mark comes to rest if it's dropped at `at`.
+pub fn landing(at: Point, others: [Mark]) -> Point {
+  nearest = others.min_by(mark => mark.at.squared_distance(at))
+  if nearest is some(mark) and mark.at.is_within(magnet_steps, at) { return mark.at }
+  nearest_on_board(snapped(at.x), snapped(at.y))
+}
+
+fn snapped(steps: Int) -> Int { (steps + snap_steps / 2).floor_div(snap_steps) * snap_steps }

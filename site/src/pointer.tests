@@ -1,0 +1,66 @@
+import test_tabs { css, open_tab, role }
+
+import ./steps { click_at, drag, first_value, move_to, press_at, shown_value, windings }
+
+with test_tabs
+
+test "pulling a handle over a pole withholds the value, names the pole, and then jumps" {
+  tab = open_tab("/")
+  press_at(tab, 0.6, 0.2)
+  move_to(tab, 0.98, 0.98)
+  expect shown_value(tab) == "withheld"
+  expect tab.has_text(role(:alert), "too close to pole B.")
+  expect tab.count(css(".readout dd")) == 0
+  expect windings(tab) == ["+1", "too close", "0"]
+
+  move_to(tab, 1.8, 1.2)
+  tab.pointer_up()
+  expect windings(tab) == ["+1", "+1", "0"]
+  expect shown_value(tab) == "= 2π"
+  expect tab.texts(css(".readout dd")) == ["6.283185", "6.283185"]
+}
+
+test "dragging the background slides the whole path" {
+  tab = open_tab("/")
+  drag(tab, [(-3, -2), (-1, -3.4)])
+  expect windings(tab) == ["0", "0", "+1"] and shown_value(tab) == "= −2π"
+}
+
+test "a zero that's dropped on a pole cancels it, until it's pulled off again" {
+  tab = open_tab("/")
+  drag(tab, [(-3, 1), (-1.08, 0.07)])
+  expect shown_value(tab) == "= 0" and windings(tab) == ["0", "0"]
+  expect tab.texts(css(".above")) == ["1"] and tab.count(css(".below span")) == 2
+  expect tab.is_visible("A cancelled")
+  drag(tab, [(-1, 0), (-3, 1)])
+  expect shown_value(tab) == first_value
+}
+
+test "a click on the curve adds one handle, however often it's repeated" {
+  tab = open_tab("/")
+  for _ in 0..2 { click_at(tab, -0.8, 1.6) }
+  expect tab.count(css(".knob")) == 7
+}
+
+test "Escape puts back what's being dragged" {
+  tab = open_tab("/")
+  press_at(tab, -1, 0)
+  move_to(tab, 3, 0)
+  expect shown_value(tab) == "= 0"
+  tab.press("escape")
+  move_to(tab, 3, 1)
+  tab.pointer_up()
+  expect shown_value(tab) == first_value
+}
+
+test "a second finger is ignored, and an interrupted touch is put back" {
+  tab = open_tab("/")
+  tab.finger_down(css("#plane"), 60, -20)
+  tab.finger_move(css("#plane"), 180, -120)
+  tab.finger_down(css("#plane"), -100, 0, finger: 2)
+  tab.finger_move(css("#plane"), 300, 200, finger: 2)
+  tab.finger_up(finger: 2)
+  expect shown_value(tab) == "= 2π"
+  tab.cancel_touch()
+  expect shown_value(tab) == first_value
+}

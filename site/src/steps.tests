@@ -1,0 +1,27 @@
+// What page tests do to the plane and read from it. Places are as they're written on the axes.
+import test_tabs { BrowserTab, css }
+
+pub fn move_to(tab: BrowserTab, re: F64, im: F64) {
+  tab.point_at(css("#plane"), re * 100.0, im * -100.0)
+}
+
+pub fn press_at(tab: BrowserTab, re: F64, im: F64) {
+  move_to(tab, re, im)
+  tab.pointer_down()
+}
+
+pub fn click_at(tab: BrowserTab, re: F64, im: F64) {
+  press_at(tab, re, im)
+  tab.pointer_up()
+}
+
+pub fn drag(tab: BrowserTab, places: [(F64, F64)]) {
+  press_at(tab, places[0].0, places[0].1)
+  for (re, im) in places[1..] { move_to(tab, re, im) }
+  tab.pointer_up()
+}
+
+pub fn shown_value(tab: BrowserTab) -> Text { tab.texts(css(".value")).join("") }
+pub fn windings(tab: BrowserTab) -> List<Text> { tab.texts(css("tbody tr > :nth-child(2)")) }
+
+pub const first_value = "= (2 + 4i)π/5"
