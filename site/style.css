@@ -25,3 +25,6 @@
   border-radius: 12px;
   background: var(--panel);
 }
+
+.panel > header { display: flex; align-items: center; justify-content: space-between; min-height: 28px; }
+.panel h2 { margin: 0; font-size: 0.9rem; }

@@ -1,3 +1,4 @@
+import ./jump_list { JumpList }
 import ./plane { Plane }
 import ./pole_table { PoleTable }
 import ./readout { Readout }
@@ -12,6 +13,7 @@ view Page() {
       <div class="results">
         <Readout/>
         <div class="panel ledger"><PoleTable/></div>
+        <JumpList/>
       </div>
     </main>
   </div>

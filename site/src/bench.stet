@@ -1,11 +1,13 @@
 // The page's state: the scene, and all that follows from it.
 import ./experiments
+import ./jumps { JumpLog, Snapshot }
 import ./rational { Rational }
 import ./reading { Reading }
 import ./scene { Piece, Scene }
 
 pub var scene = experiments.first_scene()
 pub var selected: Piece? = none
+pub var log = JumpLog()
 
 // During a drag, this is the scene as it was before.
 var before_preview: Scene? = none
@@ -19,6 +21,7 @@ pub live path = @curve.path()
 pub live reading = Reading(@function, @path)
 
 pub fn select(piece: Piece?) { @selected = piece }
+pub fn clear_log() { @log.clear() }
 
 // Shows a scene that may yet be dropped, as each step of a drag does.
 pub fn preview(next: Scene) {
@@ -33,4 +36,15 @@ pub fn drop_preview() {
   @selected = none
 }
 
-fn show(next: Scene) { @scene = next }
+// Every change to the scene comes through here, so no jump goes unlogged.
+fn show(next: Scene) {
+  @scene = next
+  take_note()
+}
+
+fn take_note() {
+  value = @reading.value() else return
+  @log.record(Snapshot { function: @function, path: @path, value })
+}
+
+task note_first_scene { take_note() }

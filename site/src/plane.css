@@ -51,6 +51,10 @@ svg.dragging, svg.dragging * { cursor: grabbing; }
 .enclosed .glow { opacity: 0.25; }
 .too-close .glow { opacity: 0.55; }
 
+.ripple { fill: none; stroke: currentColor; opacity: 0; animation: ripple 900ms ease-out; }
+@keyframes ripple { from { opacity: 1; } to { scale: 6; } }
+@media (prefers-reduced-motion: reduce) { .ripple { animation: none; } }
+
 .marker { fill: none; stroke: currentColor; stroke-width: 2.5; stroke-linecap: round; }
 .marker.pole { color: var(--pole); }
 .marker.zero { color: var(--zero); }

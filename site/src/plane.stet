@@ -82,6 +82,8 @@ view Halo(term: Term) {
     transform="translate({drawing.x(term.pole.at)} {drawing.y(term.pole.at)})"
     aria-hidden="true"
   >
+    // A new key starts the ripple again, so it plays whenever the winding number changes.
+    if term.winding is some(count) { <circle class="ripple" key={count} r="12"/> }
     <circle class="glow" r="22"/>
     <circle class="zone" r={drawing.length(clearance.radius)}/>
     <Label at={term.pole.at}>

@@ -25,3 +25,5 @@ pub fn shown_value(tab: BrowserTab) -> Text { tab.texts(css(".value")).join("") 
 pub fn windings(tab: BrowserTab) -> List<Text> { tab.texts(css("tbody tr > :nth-child(2)")) }
 
 pub const first_value = "= (2 + 4i)π/5"
+
+pub fn logged(tab: BrowserTab) -> List<Text> { tab.texts(css(".jumps li")) }

@@ -1,5 +1,7 @@
 // The sentences that the page builds from its results.
 import ./complex { Complex }
+import ./jumps { Cause, Jump }
+import ./marks { Name }
 import ./notation
 import ./quadrature { Integral }
 
@@ -26,4 +28,27 @@ pub fn compare(by_residues: Complex, by_sampling: Integral) -> Verdict {
   }
 
   Verdict { is_agreed, sentence }
+}
+
+pub fn causes(jump: Jump) -> Text { jump.causes.map(cause).join(" ") }
+
+fn cause(what: Cause) -> Text {
+  match what {
+    :wound(pole, from, to) =>
+      "Pole {pole}: winding {notation.signed(from)} → {notation.signed(to)}."
+    :cancelled(name) => "{subject(name)} was cancelled."
+    :uncovered(name) => "{subject(name)} is no longer cancelled."
+    :added(name) => "{subject(name)} was added."
+    :removed(name) => "{subject(name)} was removed."
+    :reordered(name, order) => "{subject(name)} now has order {order}."
+  }
+}
+
+pub fn subject(name: Name) -> Text {
+  "{if name.kind == :pole { "Pole" } else { "Zero" }} {name.short()}"
+}
+
+pub fn effect(jump: Jump) -> Text {
+  if jump.change.times_pi.is_zero() { return "No jump" }
+  "Jumped by {notation.briefly(jump.change)}"
 }

@@ -1,0 +1,26 @@
+import ./bench
+import ./wording
+
+pub view JumpList() {
+  <section class="panel jumps" aria-labelledby="jumps-title">
+    <header>
+      <h2 id="jumps-title">"Jump log"</h2>
+      <button class="ghost small" disabled={bench.log.count == 0} on.click={bench.clear_log()}>
+        "Clear"
+      </button>
+    </header>
+    <div class="entries" role="log" tabindex="0" aria-labelledby="jumps-title">
+      if bench.log.count == 0 {
+        <p class="muted">"No jumps yet. Pull the path across a pole."</p>
+      }
+      <ol>
+        for age, jump in bench.log.jumps.reversed() key bench.log.count - age {
+          <li value={bench.log.count - age}>
+            <div>{wording.causes(jump)}</div>
+            <div class="effect">{wording.effect(jump)}</div>
+          </li>
+        }
+      </ol>
+    </div>
+  </section>
+}

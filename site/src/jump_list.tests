@@ -1,0 +1,33 @@
+import test_tabs { open_tab }
+
+import ./steps { drag, logged }
+
+with test_tabs
+
+test "the log names the pole behind each jump, with the newest first" {
+  tab = open_tab("/")
+  expect tab.is_visible("No jumps yet. Pull the path across a pole.")
+  drag(tab, [(0.6, 0.2), (1, 1), (1.8, 1.2)])
+  drag(tab, [(1.8, 1.2), (1.4, -1.8)])
+  expect logged(tab) == [
+    "Pole C: winding 0 → +1. Jumped by −2π",
+    "Pole B: winding +1 → 0. Jumped by (−8 + 4i)π/5",
+    "Pole B: winding 0 → +1. Jumped by (8 − 4i)π/5",
+  ]
+}
+
+test "touching a pole and backing away is no jump" {
+  tab = open_tab("/")
+  drag(tab, [(0.6, 0.2), (1.03, 1.03)])
+  drag(tab, [(1.03, 1.03), (0.6, 0.2)])
+  expect logged(tab).is_empty()
+}
+
+test "the first jump after clearing the log isn't lost" {
+  tab = open_tab("/")
+  drag(tab, [(-1, 0), (3, 0)])
+  tab.click("Clear")
+  expect logged(tab).is_empty()
+  drag(tab, [(3, 0), (-1, 0)])
+  expect logged(tab) == ["Pole A: winding 0 → +1. Jumped by (2 + 4i)π/5"]
+}
