@@ -1,20 +1,28 @@
+import widgets/tooltips { Tooltips }
+
+import ./commands
 import ./jump_list { JumpList }
 import ./plane { Plane }
 import ./pole_table { PoleTable }
 import ./readout { Readout }
+import ./toolbar { Toolbar }
 
 view Page() {
-  <div class="app dark">
+  <div class="app dark" on.keydown={commands.press(event)}>
     <header>
       <h1>"Contour Around the Poles"</h1>
     </header>
     <main>
-      <div class="stage"><Plane/></div>
+      <div class="stage">
+        <Toolbar/>
+        <Plane/>
+      </div>
       <div class="results">
         <Readout/>
         <div class="panel ledger"><PoleTable/></div>
         <JumpList/>
       </div>
     </main>
+    <Tooltips/>
   </div>
 }

@@ -1,4 +1,6 @@
 // The page's state: the scene, and all that follows from it.
+import extra/undo { History }
+
 import ./experiments
 import ./jumps { JumpLog, Snapshot }
 import ./rational { Rational }
@@ -10,7 +12,12 @@ pub var selected: Piece? = none
 pub var log = JumpLog()
 
 // During a drag, this is the scene as it was before.
-var before_preview: Scene? = none
+var before_drag: Scene? = none
+var history = History<Scene>.new()
+
+pub live is_held = @before_drag is not none
+pub live can_undo = @history.can_undo()
+pub live can_redo = @history.can_redo()
 
 // These two stand between, so that moving the path doesn't work out the residues again.
 live placed = @scene.marks
@@ -23,17 +30,38 @@ pub live reading = Reading(@function, @path)
 pub fn select(piece: Piece?) { @selected = piece }
 pub fn clear_log() { @log.clear() }
 
-// Shows a scene that may yet be dropped, as each step of a drag does.
-pub fn preview(next: Scene) {
-  if @before_preview is none { @before_preview = @scene }
+// Makes a change, as one step that can be undone. This and the next two are refused during a drag,
+// since its next move would overwrite them.
+pub fn commit(next: Scene) {
+  if @is_held or next == @scene { return }
+  @history.record(@scene)
   show(next)
 }
 
-pub fn keep_preview() { @before_preview = none }
+pub fn go_back() {
+  var earlier = copy @scene
+  if not @is_held and @history.undo(edit earlier) { restore(earlier) }
+}
 
-pub fn drop_preview() {
-  show(@before_preview.take() else return)
+pub fn go_forward() {
+  var later = copy @scene
+  if not @is_held and @history.redo(edit later) { restore(later) }
+}
+
+// A drag holds the scene, shows a preview at each move, and then keeps or drops the last of them.
+pub fn hold() { @before_drag = @scene }
+pub fn preview(next: Scene) { show(next) }
+pub fn drop_preview() { restore(@before_drag.take() else return) }
+
+pub fn keep_preview() {
+  before = @before_drag.take() else return
+  if before != @scene { @history.record(before) }
+}
+
+// What was selected may not be in the other scene.
+fn restore(other: Scene) {
   @selected = none
+  show(other)
 }
 
 // Every change to the scene comes through here, so no jump goes unlogged.

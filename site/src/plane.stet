@@ -22,7 +22,6 @@ pub view Plane() {
       on.pointermove={pointer.move(event)}
       on.pointerup={pointer.up(event)}
       on.pointercancel={pointer.cancel()}
-      on.keydown.escape={pointer.cancel()}
     >
       <Axes/>
       <Curve/>

@@ -16,6 +16,7 @@ pub live is_dragging = @press?.has_moved else false
 
 pub fn down(event: PointerEvent) {
   if event.button != 0 or @press is not none { return }
+  bench.hold()
   reach = drawing.steps_across(if event.touch { finger_reach } else { mouse_reach }, event)
   @press = Press {
     pointer_id: event.id,

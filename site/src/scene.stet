@@ -1,7 +1,10 @@
 // What's on the board, and the changes that a person can make to it.
 import ./contour { Contour }
 import ./grid { Point, nearest_on_board }
-import ./marks { Mark, Name }
+import ./marks { Kind, Mark, Name, most_of_a_kind }
+
+// A new mark is put more than this many grid steps from the path and the other marks.
+const elbow_room = 500
 
 pub data Scene { marks: List<Mark>, contour: Contour }
 
@@ -31,4 +34,31 @@ pub fn Scene.move_by(edit self, piece: Piece, right: Int, up: Int) {
 
 pub fn Scene.change_mark(edit self, name: Name, changed: fn(Mark) -> Mark) {
   @marks = @marks.map(mark => if mark.name == name { changed(mark) } else { mark })
+}
+
+// The first name that isn't in use, or none if there's no room for another mark of this kind.
+pub fn Scene.free_name(self, kind: Kind) -> Name? {
+  claim if result is some(name) {
+    name.kind == kind and every mark in @marks { mark.name != name }
+  }
+
+  for index in 0..most_of_a_kind {
+    name = Name { kind, index }
+    if @mark(name) is none { return name }
+  }
+
+  none
+}
+
+// A place for a new mark: near the origin, and with nothing else there if that's possible.
+pub fn Scene.free_place(self) -> Point {
+  taken = @marks.map(mark => mark.at) + @contour.path()
+  var places = List<Point>()
+  for x in -3000..=3000 by 500 {
+    for y in -2000..=2000 by 500 { places.push(Point { x, y }) }
+  }
+
+  places.sort_by(place => place.squared_distance(Point { x: 0, y: 0 }))
+  places.first_where(place => not taken.any(other => other.is_within(elbow_room, place)))
+    else places[0]
 }
