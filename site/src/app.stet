@@ -1,6 +1,7 @@
 import widgets/tooltips { Tooltips }
 
 import ./commands
+import ./inspector { Inspector }
 import ./jump_list { JumpList }
 import ./plane { Plane }
 import ./pole_table { PoleTable }
@@ -16,6 +17,7 @@ view Page() {
       <div class="stage">
         <Toolbar/>
         <Plane/>
+        <Inspector/>
       </div>
       <div class="results">
         <Readout/>

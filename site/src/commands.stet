@@ -2,17 +2,20 @@
 import widgets/shortcuts { Keys }
 
 import ./bench
-import ./marks { Kind, Mark }
+import ./grip { snap_steps }
+import ./marks { Kind, Mark, Name, Order }
 import ./pointer
-import ./scene { Scene }
+import ./scene { Piece, Scene }
 
-pub table Command | label: Str                   | keys: Keys {
-  add_pole        | "Add a pole"                 | "p"
-  add_zero        | "Add a zero"                 | "z"
-  reverse         | "Reverse"                    | "r"
-  undo            | "Undo"                       | "mod+z"
-  redo            | "Redo"                       | "mod+shift+z"
-  cancel          | "Cancel a drag, or deselect" | "escape"
+pub table Command | label: Str                         | keys: Keys {
+  add_pole        | "Add a pole"                       | "p"
+  add_zero        | "Add a zero"                       | "z"
+  reverse         | "Reverse"                          | "r"
+  corner          | "Switch between corner and smooth" | "c"
+  remove          | "Remove"                           | "delete"
+  undo            | "Undo"                             | "mod+z"
+  redo            | "Redo"                             | "mod+shift+z"
+  cancel          | "Cancel a drag, or deselect"       | "escape"
 }
 
 pub const shortcut_list: List<shortcuts.Command<Command>> =
@@ -22,12 +25,17 @@ var listener = shortcuts.Listener()
 
 pub fn press(key: KeyEvent) {
   if @listener.press(key, shortcut_list) is some(command) { run(command) }
+
+  // This is the key that a Mac calls Delete.
+  if key.key == "Backspace" and not key.in_text_field { run(:remove) }
 }
 
 pub fn is_available(command: Command) -> Bool {
   match command {
     :add_pole => bench.scene.free_name(:pole) is not none
     :add_zero => bench.scene.free_name(:zero) is not none
+    :corner => bench.selected is some(:handle(_))
+    :remove => bench.selected is some(piece) and bench.scene.can_remove(piece)
     :undo => bench.can_undo
     :redo => bench.can_redo
     :reverse | :cancel => true
@@ -36,10 +44,13 @@ pub fn is_available(command: Command) -> Bool {
 
 pub fn run(command: Command) {
   if bench.is_held and command != :cancel { return }
+  if not is_available(command) { return }
   match command {
     :add_pole => add(:pole)
     :add_zero => add(:zero)
     :reverse => bench.commit(Scene { ..bench.scene, contour: bench.scene.contour.reversed() })
+    :corner => switch_corner()
+    :remove => remove_selected()
     :undo => bench.go_back()
     :redo => bench.go_forward()
     :cancel => {
@@ -54,4 +65,48 @@ fn add(kind: Kind) {
   mark = Mark { name, at: bench.scene.free_place() }
   bench.commit(Scene { ..bench.scene, marks: bench.scene.marks + [mark] })
   bench.select(:mark(name))
+  Window.focus("plane")
+}
+
+fn switch_corner() {
+  some(:handle(index)) = bench.selected else return
+  var next = copy bench.scene
+  next.contour.switch_corner(index)
+  bench.commit(next)
+}
+
+fn remove_selected() {
+  var next = copy bench.scene
+  next.remove(bench.selected else return)
+  bench.select(none)
+  bench.commit(next)
+  Window.focus("plane")
+}
+
+// Moves what's selected by an arrow key.
+pub fn nudge(key: KeyEvent) {
+  if key.alt or key.ctrl or key.meta { return }
+  piece = bench.selected else return
+  step = if key.shift { 5 * snap_steps } else { snap_steps }
+  match key.key {
+    "ArrowLeft" => move(piece, -step, 0)
+    "ArrowRight" => move(piece, step, 0)
+    "ArrowUp" => move(piece, 0, step)
+    "ArrowDown" => move(piece, 0, -step)
+    else => return
+  }
+
+  key.prevent_default()
+}
+
+pub fn move(piece: Piece, right: Int, up: Int) {
+  var next = copy bench.scene
+  next.move_by(piece, right, up)
+  bench.commit(next)
+}
+
+pub fn set_order(name: Name, order: Order) {
+  var next = copy bench.scene
+  next.change_mark(name, mark => Mark { ..mark, order })
+  bench.commit(next)
 }

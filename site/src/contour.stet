@@ -72,3 +72,7 @@ pub fn Contour.can_lose_handle(self) -> Bool { @handles.size > fewest_handles }
 pub fn Contour.remove_handle(edit self, index: Size) {
   if @can_lose_handle() { _ = @handles.remove(index) }
 }
+
+pub fn Contour.switch_corner(edit self, index: Size) {
+  @handles[index].is_corner = not @handles[index].is_corner
+}

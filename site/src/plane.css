@@ -17,7 +17,7 @@ svg {
   touch-action: none;
 }
 
-.curve, .knob, .marker, .halo { cursor: grab; }
+.curve, .knob, .marker, .halo { outline: none; cursor: grab; }
 svg.dragging, svg.dragging * { cursor: grabbing; }
 
 .axes line { stroke: #ffffff12; }
@@ -29,6 +29,7 @@ svg.dragging, svg.dragging * { cursor: grabbing; }
 .curve.withheld { color: var(--alarm); }
 .casing { stroke: #0007; stroke-width: 6; }
 .line { stroke: currentColor; stroke-width: 2.5; }
+.selected .line { stroke-width: 3.5; }
 .arrow { fill: currentColor; }
 
 .knob rect { fill: var(--night); stroke: white; stroke-width: 2.5; }
@@ -59,6 +60,8 @@ svg.dragging, svg.dragging * { cursor: grabbing; }
 .marker.pole { color: var(--pole); }
 .marker.zero { color: var(--zero); }
 .marker.cancelled { color: #b4bacb; }
+.selection { stroke: none; stroke-width: 1.5; stroke-dasharray: 3 5; }
+.selected .selection { stroke: white; }
 .order { stroke-width: 1.5; }
 
 /* On a small screen the plane shrinks, so its symbols are drawn larger to make up for it. */

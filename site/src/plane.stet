@@ -1,13 +1,16 @@
 // The picture of the complex plane.
 import ./bench
 import ./clearance
+import ./commands
 import ./drawing { height, unit, width }
 import ./grid { Point }
 import ./marks { Mark, power_at }
 import ./notation
 import ./pointer
 import ./reading { Term }
+import ./scene { Piece }
 import ./spline { Handle }
+import ./wording
 
 pub view Plane() {
   <div class="plane">
@@ -17,11 +20,13 @@ pub view Plane() {
       role="group"
       aria-label="The complex plane"
       tabindex="-1"
-      class.dragging={pointer.is_dragging}
+      class.dragging={bench.is_held}
       on.pointerdown={pointer.down(event)}
       on.pointermove={pointer.move(event)}
       on.pointerup={pointer.up(event)}
       on.pointercancel={pointer.cancel()}
+      on.mousedown.prevent={Window.focus("plane")}
+      on.keydown={commands.nudge(event)}
     >
       <Axes/>
       <Curve/>
@@ -58,7 +63,12 @@ view Axes() {
 view Curve() {
   live points = drawing.points(bench.path)
 
-  <g class="curve" class.withheld={bench.reading.value() is none}>
+  <Selectable
+    piece={:path}
+    label="The path"
+    class="curve"
+    class.withheld={bench.reading.value() is none}
+  >
     <polygon class="casing" points={@points}/>
     <polygon class="line" points={@points}/>
     for i, arrow in drawing.arrows(bench.path) key i {
@@ -69,7 +79,7 @@ view Curve() {
         <path class="symbol" d="M8 0 L-6 -7 L-3 0 L-6 7Z"/>
       </g>
     }
-  </g>
+  </Selectable>
 }
 
 // The zone that the path has to keep out of, with the pole's name and winding number.
@@ -114,9 +124,10 @@ view Label(at: Point, is_below: Bool = false, children: view()) {
 }
 
 view Knob(index: Size, handle: Handle) {
-  <g
+  <Selectable
+    piece={:handle(index)}
+    label="Handle {index + 1}"
     class="knob"
-    class.selected={bench.selected == :handle(index)}
     transform="translate({drawing.x(handle.at)} {drawing.y(handle.at)})"
   >
     <rect
@@ -127,21 +138,23 @@ view Knob(index: Size, handle: Handle) {
       height="12"
       rx={if handle.is_corner { 1 } else { 6 }}
     />
-  </g>
+  </Selectable>
 }
 
 view Marker(mark: Mark) {
   // What's left at this place is nothing, or is of the other kind.
   live is_cancelled = power_at(bench.scene.marks, mark.at) * mark.power() <= 0
 
-  <g
+  <Selectable
+    piece={:mark(mark.name)}
+    label={wording.subject(mark.name)}
     class="marker {mark.name.kind.name}"
-    class.selected={bench.selected == :mark(mark.name)}
     class.cancelled={@is_cancelled}
     transform="translate({drawing.x(mark.at)} {drawing.y(mark.at)})"
   >
     <g class="symbol">
       if mark.name.kind == :pole { <path d="M-5 -5 L5 5 M-5 5 L5 -5"/> } else { <circle r="8"/> }
+      <circle class="selection" r={12 + 4 * mark.order}/>
       for ring in 1..mark.order { <circle class="order" r={10 + 4 * ring}/> }
     </g>
     if mark.name.kind == :zero {
@@ -149,5 +162,20 @@ view Marker(mark: Mark) {
     } else if @is_cancelled {
       <Label at={mark.at}>"{mark.name.short()} cancelled"</Label>
     }
+  </Selectable>
+}
+
+// The Tab key selects each of these in turn. The pointer's presses go to the plane instead, which
+// finds the nearest piece.
+view Selectable(piece: Piece, label: Str, children: view(), ...g) {
+  <g
+    ...
+    class.selected={bench.selected == piece}
+    role="button"
+    tabindex="0"
+    aria-label={label}
+    on.focus={bench.select(piece)}
+  >
+    children()
   </g>
 }

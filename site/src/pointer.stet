@@ -1,6 +1,7 @@
 // Turns presses and drags on the plane into changes to the scene.
 import ./bench
 import ./drawing
+import ./grid { Point }
 import ./grip { Grip }
 
 // These are in screen pixels. A press is a click until it has moved as far as the slack.
@@ -8,40 +9,38 @@ const mouse_reach = 15.0
 const finger_reach = 22.0
 const slack = 3.0
 
-data Press { pointer_id: Int, grip: Grip, has_moved: Bool = false }
+// A press takes its grip only when it moves or lifts. By then, a field that it took the focus from
+// has made its change to the scene.
+data Press { pointer_id: Int, at: Point, reach: Int, grip: Grip? = none }
 
 var press: Press? = none
 
-pub live is_dragging = @press?.has_moved else false
-
 pub fn down(event: PointerEvent) {
   if event.button != 0 or @press is not none { return }
-  bench.hold()
   reach = drawing.steps_across(if event.touch { finger_reach } else { mouse_reach }, event)
-  @press = Press {
-    pointer_id: event.id,
-    grip: Grip(bench.scene, drawing.point_under(event), reach, bench.selected),
-  }
+  @press = Press { pointer_id: event.id, at: drawing.point_under(event), reach }
 }
 
 pub fn move(event: PointerEvent) {
   held = press_by(event) else return
   at = drawing.point_under(event)
-  if not held.has_moved and at.is_within(drawing.steps_across(slack, event), held.grip.pressed_at) {
-    return
-  }
-
-  @press = Press { ..held, has_moved: true }
-  bench.preview(held.grip.pulled(at))
-  bench.select(held.grip.piece)
+  if held.grip is none and at.is_within(drawing.steps_across(slack, event), held.at) { return }
+  bench.preview((held.grip else take_grip(held)).pulled(at))
 }
 
 pub fn up(event: PointerEvent) {
   held = press_by(event) else return
+  if held.grip is none { bench.preview(take_grip(held).scene) }
   @press = none
-  if not held.has_moved { bench.preview(held.grip.scene) }
   bench.keep_preview()
-  bench.select(held.grip.piece)
+}
+
+fn take_grip(held: Press) -> Grip {
+  taken = Grip(bench.scene, held.at, held.reach, bench.selected)
+  @press = Press { ..held, grip: taken }
+  bench.hold()
+  bench.select(taken.piece)
+  taken
 }
 
 // Puts back whatever is being dragged.

@@ -36,6 +36,18 @@ pub fn Scene.change_mark(edit self, name: Name, changed: fn(Mark) -> Mark) {
   @marks = @marks.map(mark => if mark.name == name { changed(mark) } else { mark })
 }
 
+pub fn Scene.can_remove(self, piece: Piece) -> Bool {
+  piece is :mark(_) or (piece is :handle(_) and @contour.can_lose_handle())
+}
+
+pub fn Scene.remove(edit self, piece: Piece) {
+  match piece {
+    :mark(name) => @marks.retain(mark => mark.name != name)
+    :handle(index) => @contour.remove_handle(index)
+    :path => {}
+  }
+}
+
 // The first name that isn't in use, or none if there's no room for another mark of this kind.
 pub fn Scene.free_name(self, kind: Kind) -> Name? {
   claim if result is some(name) {

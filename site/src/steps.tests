@@ -27,3 +27,5 @@ pub fn windings(tab: BrowserTab) -> List<Text> { tab.texts(css("tbody tr > :nth-
 pub const first_value = "= (2 + 4i)π/5"
 
 pub fn logged(tab: BrowserTab) -> List<Text> { tab.texts(css(".jumps li")) }
+
+pub fn drawn_path(tab: BrowserTab) -> Text { tab.attribute(css(".curve .line"), "points") else "" }

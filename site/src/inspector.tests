@@ -1,0 +1,87 @@
+import test_tabs { css, open_tab, role }
+
+import ./steps { click_at, drag, drawn_path, first_value, logged, shown_value, windings }
+
+with test_tabs
+
+test "typing a pole onto a zero cancels it" {
+  tab = open_tab("/")
+  tab.focus(role(:button, "Pole B"))
+  expect tab.value("Re") == "1" and tab.value("Im") == "1"
+  tab.type("Re", "−3,0")
+  tab.press("enter")
+  expect tab.is_visible("B cancelled")
+}
+
+test "a place that isn't on the board is refused, with a reason" {
+  tab = open_tab("/")
+  tab.focus(role(:button, "Pole A"))
+  for typed in ["", "i", "3", "1e300", "NaN"] {
+    tab.type("Im", typed)
+    tab.press("enter")
+    expect tab.is_visible("Im has to be a number from −2.9 to 2.9.")
+    expect shown_value(tab) == first_value
+  }
+
+  tab.focus(role(:button, "Pole B"))
+  expect tab.value("Im") == "1" and tab.count(css(".problem")) == 0
+}
+
+test "what's been typed is kept when the next press is on the plane" {
+  tab = open_tab("/")
+  click_at(tab, -1, 0)
+  tab.type("Re", "3")
+  drag(tab, [(1, 1), (0, 0.5)])
+  expect tab.texts(css("tbody tr > :first-child")) == ["A at 3", "B at 0.5i", "C at 1 − i"]
+  expect tab.value("Re") == "0" and tab.value("Im") == "0.5"
+}
+
+// With A doubled, its residue is the slope of (z + 3 - i) / (z² - 2z + 2) at -1, or (13 - 4i) / 25.
+test "a pole's order can be raised, and the pole removed" {
+  tab = open_tab("/")
+  tab.focus(role(:button, "Pole A"))
+  tab.click("Order 2")
+  expect tab.texts(css("tbody tr"))[0] == "A at −1, order 2 +1 0.52 − 0.16i (8 + 26i)π/25"
+  tab.click("Remove")
+  expect logged(tab) == [
+    "Pole A was removed. Jumped by (−8 − 26i)π/25",
+    "Pole A now has order 2. Jumped by (−2 + 6i)π/25",
+  ]
+}
+
+test "with no poles left, the page says why the value is 0" {
+  tab = open_tab("/")
+  for name in ["Pole A", "Pole B", "Pole C", "Zero 1"] {
+    tab.press_in(role(:button, name), "delete")
+  }
+
+  expect shown_value(tab) == "= 0" and tab.texts(css(".fraction")) == ["1"]
+  expect tab.is_visible("This function has no poles, so every closed path gives 0.")
+}
+
+test "the arrow keys slide the path past a pole" {
+  tab = open_tab("/")
+  tab.focus(role(:button, "The path"))
+  for _ in 0..5 { tab.press("shift+up") }
+  expect shown_value(tab) == "withheld"
+  tab.press("up")
+  expect windings(tab) == ["0", "0", "0"]
+  expect logged(tab) == ["Pole A: winding +1 → 0. Jumped by (−2 − 4i)π/5"]
+}
+
+test "the last three handles can't be removed" {
+  tab = open_tab("/")
+  for _ in 0..5 { tab.press_in(role(:button, "Handle 1"), "backspace") }
+  expect tab.count(css(".knob")) == 3 and tab.is_disabled("Remove")
+}
+
+test "the path runs straight between two corners" {
+  tab = open_tab("/")
+  for name in ["Handle 5", "Handle 6"] {
+    expect not drawn_path(tab).contains(" -80,101.2 ")
+    tab.focus(role(:button, name))
+    tab.click("Corner")
+  }
+
+  expect drawn_path(tab).contains(" -80,101.2 ")
+}
