@@ -3,6 +3,7 @@ import widgets/tooltips { Tooltips }
 import ./commands
 import ./inspector { Inspector }
 import ./jump_list { JumpList }
+import ./lesson { Lesson, LessonPicker }
 import ./plane { Plane }
 import ./pole_table { PoleTable }
 import ./readout { Readout }
@@ -12,9 +13,11 @@ view Page() {
   <div class="app dark" on.keydown={commands.press(event)}>
     <header>
       <h1>"Contour Around the Poles"</h1>
+      <LessonPicker/>
     </header>
     <main>
       <div class="stage">
+        <Lesson/>
         <Toolbar/>
         <Plane/>
         <Inspector/>

@@ -7,7 +7,7 @@ import ./rational { Rational }
 import ./reading { Reading }
 import ./scene { Piece, Scene }
 
-pub var scene = experiments.first_scene()
+pub var scene = experiments.starting_scene(:jump)
 pub var selected: Piece? = none
 pub var log = JumpLog()
 
@@ -48,6 +48,15 @@ pub fn go_forward() {
   if not @is_held and @history.redo(edit later) { restore(later) }
 }
 
+// Begins afresh, with an empty log. Undo brings back the scene that this replaces.
+pub fn open(next: Scene) {
+  if @is_held { return }
+  @selected = none
+  commit(next)
+  forget_past()
+  take_note()
+}
+
 // A drag holds the scene, shows a preview at each move, and then keeps or drops the last of them.
 pub fn hold() { @before_drag = @scene }
 pub fn preview(next: Scene) { show(next) }
@@ -66,9 +75,12 @@ fn restore(other: Scene) {
 
 // Every change to the scene comes through here, so no jump goes unlogged.
 fn show(next: Scene) {
+  if next.experiment != @scene.experiment { forget_past() }
   @scene = next
   take_note()
 }
+
+fn forget_past() { @log = JumpLog() }
 
 fn take_note() {
   value = @reading.value() else return

@@ -1,4 +1,4 @@
-// The scenes that the page offers to start from.
+// The scenes that the page offers to start from, each with something to try.
 import math { tau }
 
 import ./complex { Complex }
@@ -8,10 +8,59 @@ import ./marks { Index, Mark, Name, Order }
 import ./scene { Scene }
 import ./spline { Handle }
 
-pub fn first_scene() -> Scene {
+pub table Experiment | title: Str {
+  jump               | "Make it jump"
+  lorentzian         | "A real integral"
+  feynman            | "The Feynman propagator"
+  twice              | "Twice around"
+  eight              | "A figure of eight"
+  cancel             | "Cancel a pole"
+  double             | "A pole with no residue"
+  pochhammer         | "Pochhammer’s tangle"
+}
+
+pub table prompt(experiment: Experiment) -> Str {
+  :jump       => "Bend the white path all you like, and the integral won’t budge. Now pull it over pole B. What happens when all three poles are inside?"
+  :lorentzian => "The integral of 1/(x² + 1) along the whole real line is π. Close the path with an arc, which adds nothing once it’s large, and pole A hands you the answer."
+  :feynman    => "Feynman’s iε nudges the poles of a particle’s energy off the real line. Pull the bottom handle to the top, to close the path above: another pole, the same answer."
+  :twice      => "This path circles A twice, so A’s residue counts twice. Drag A out through one loop and then the other, or reverse the path."
+  :eight      => "The residues of A and B are opposite, so a plain loop around both gives 0. These two lobes turn opposite ways, so here they add up."
+  :cancel     => "Drag zero 1 toward pole A, and watch A’s residue fade. Drop it on top and the pole is gone, so the path can run right through."
+  :double     => "1/z² blows up at A, and yet crossing it makes no jump, since its residue is 0. Add a zero anywhere else, and try again."
+  :pochhammer => "This loop can’t be pulled free of A and B without crossing one of them. Even so, it winds 0 times around each, and the integral vanishes."
+}
+
+pub fn starting_scene(experiment: Experiment) -> Scene {
   Scene {
-    marks: [pole(0, -1, 0), pole(1, 1, 1), pole(2, 1, -1), zero(0, -3, 1)],
-    contour: Contour { handles: ring(-0.8, 0.2, 1.4) },
+    experiment,
+    marks: marks_for(experiment),
+    contour: Contour { handles: handles_for(experiment) },
+  }
+}
+
+fn marks_for(experiment: Experiment) -> List<Mark> {
+  match experiment {
+    :jump => [pole(0, -1, 0), pole(1, 1, 1), pole(2, 1, -1), zero(0, -3, 1)]
+    :lorentzian => [pole(0, 0, 1), pole(1, 0, -1)]
+    :feynman => [pole(0, 1.5, -0.25), pole(1, -1.5, 0.25)]
+    :twice => [pole(0, 0, 0)]
+    :eight | :pochhammer => [pole(0, -1.5, 0), pole(1, 1.5, 0)]
+    :cancel => [pole(0, -1, 0), pole(1, 2, -1), zero(0, 1, 1.5)]
+    :double => [pole(0, 0, 0, order: 2)]
+  }
+}
+
+fn handles_for(experiment: Experiment) -> List<Handle> {
+  match experiment {
+    :jump | :cancel => ring(-0.8, 0.2, 1.4)
+    :double => ring(-2, 0.5, 1.2)
+    :lorentzian => real_line_closed_through(2.6)
+    :feynman => real_line_closed_through(-2.6)
+    :twice =>
+      smooth([(2.6, 0), (0.4, 2), (-1.4, 0.3), (0, -1), (1.1, 0), (0, 1), (-1.4, -0.3), (0.4, -2)])
+    :eight => smooth([(2.9, 0), (1.7, 1.2), (-1.7, -1.2), (-2.9, 0), (-1.7, 1.2), (1.7, -1.2)])
+    :pochhammer => smooth([(-3.1, 0), (-0.6, -2), (2.3, -0.1), (1.5, 0.75), (-1.5, -0.75)])
+      + smooth([(-2.3, 0.1), (0.6, 2), (3.1, 0), (1.7, -1.2), (-1.7, 1.2)])
   }
 }
 
@@ -25,9 +74,18 @@ fn zero(index: Index, re: F64, im: F64) -> Mark {
   Mark { name: Name { kind: :zero, index }, at: place(re, im) }
 }
 
+fn smooth(places: [(F64, F64)]) -> List<Handle> {
+  places.map(((re, im)) => Handle { at: place(re, im) })
+}
+
 fn ring(re: F64, im: F64, radius: F64) -> List<Handle> {
   List.filled_by(6, i => {
     angle = tau * F64(i) / 6.0
     Handle { at: place(re + radius * angle.cos(), im + radius * angle.sin()) }
   })
+}
+
+fn real_line_closed_through(im: F64) -> List<Handle> {
+  ends = [-im.abs(), im.abs()].map(re => Handle { at: place(re, 0), is_corner: true })
+  ends + [Handle { at: place(0, im) }]
 }

@@ -1,12 +1,14 @@
 // What's on the board, and the changes that a person can make to it.
 import ./contour { Contour }
+import ./experiments { Experiment }
 import ./grid { Point, nearest_on_board }
 import ./marks { Kind, Mark, Name, most_of_a_kind }
 
 // A new mark is put more than this many grid steps from the path and the other marks.
 const elbow_room = 500
 
-pub data Scene { marks: List<Mark>, contour: Contour }
+// `experiment` is the one that this scene began as.
+pub data Scene { marks: List<Mark>, contour: Contour, experiment: Experiment = :jump }
 
 // Something that can be picked up.
 pub type Piece = mark(Name) | handle(Size) | path
