@@ -20,6 +20,8 @@ svg {
 .curve, .knob, .marker, .halo { outline: none; cursor: grab; }
 svg.dragging, svg.dragging * { cursor: grabbing; }
 
+.shade { fill: var(--night); opacity: 0.58; }
+
 .axes line { stroke: #ffffff12; }
 .axes .axis { stroke: #ffffff55; }
 .axes text { fill: #ffffffa0; font: 14px var(--font-math); }

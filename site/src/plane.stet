@@ -1,4 +1,5 @@
 // The picture of the complex plane.
+import ./backdrop { Backdrop }
 import ./bench
 import ./clearance
 import ./commands
@@ -12,8 +13,11 @@ import ./scene { Piece }
 import ./spline { Handle }
 import ./wording
 
+live points = drawing.points(bench.path)
+
 pub view Plane() {
   <div class="plane">
+    <Backdrop/>
     <svg
       id="plane"
       viewBox="{-width / 2.0} {-height / 2.0} {width} {height}"
@@ -28,6 +32,7 @@ pub view Plane() {
       on.mousedown.prevent={Window.focus("plane")}
       on.keydown={commands.nudge(event)}
     >
+      <Shade/>
       <Axes/>
       <Curve/>
       for term in bench.reading.terms key term.pole.name { <Halo term={term}/> }
@@ -37,6 +42,15 @@ pub view Plane() {
       for mark in bench.scene.marks key mark.name.full() { <Marker mark={mark}/> }
     </svg>
   </div>
+}
+
+// Dims the places that the path doesn't wind around. SVG's "nonzero" rule is just that test.
+view Shade() {
+  <mask id="outside">
+    <rect x="-50%" y="-50%" width="100%" height="100%" fill="white"/>
+    <polygon points={@points} fill="black" fill-rule="nonzero"/>
+  </mask>
+  <rect class="shade" x="-50%" y="-50%" width="100%" height="100%" mask="url(#outside)"/>
 }
 
 view Axes() {
@@ -61,8 +75,6 @@ view Axes() {
 }
 
 view Curve() {
-  live points = drawing.points(bench.path)
-
   <Selectable
     piece={:path}
     label="The path"
