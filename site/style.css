@@ -15,11 +15,14 @@
   --background: var(--night);
   --card: var(--panel);
   --popover: var(--panel);
+  --secondary: #1e2540;
+  --muted: #1a2036;
+  --accent: #262e4d;
+  --muted-foreground: #a6aec6;
   --border: #262d45;
 }
 
 .panel {
-  --background: var(--panel);
   padding: 12px 16px;
   border: 1px solid var(--border);
   border-radius: 12px;

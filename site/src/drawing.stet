@@ -1,6 +1,8 @@
 // Converts between the plane and its picture, whose y points down.
 import ./complex { Complex }
+import ./contour { Contour }
 import ./grid { Point, steps_per_unit }
+import ./spline { span }
 
 // The picture has the origin in its middle.
 pub const width = 800.0
@@ -27,20 +29,19 @@ pub fn points(path: [Point]) -> Text { path.map(point => "{x(point)},{y(point)}"
 
 pub data Arrow { at: Point, degrees: F64 }
 
-const arrow_spacing = 1.5
+// A span with fewer edges than this is hidden by its handles.
+const fewest_edges_for_arrow = 4
 
-// Arrowheads that show the path's direction, evenly spaced along it.
-pub fn arrows(path: [Point]) -> List<Arrow> {
-  edges =
-    List.filled_by(path.size, i => Complex.at(path[(i + 1) % path.size]) - Complex.at(path[i]))
-  total = edges.sum(edge => edge.abs())
-  spacing = total / max((total / arrow_spacing).round(), 2.0)
-  var found = List<Arrow>(), walked = 0.0
-  for i, edge in edges {
-    walked += edge.abs()
-    if walked > (F64(found.size) + 0.5) * spacing {
-      found.push(Arrow { at: path[i], degrees: -edge.angle().to_degrees().round() })
-    }
+// Arrowheads that show the path's direction, midway between its handles.
+pub fn arrows(curve: Contour) -> List<Arrow> {
+  var found = List<Arrow>()
+  for index in 0..curve.handles.size {
+    stretch = span(curve.handles, index)
+    if stretch.size < fewest_edges_for_arrow { continue }
+    middle = stretch.size / 2
+    forward = Complex.at(stretch[middle + 1]) - Complex.at(stretch[stretch.size - middle - 1])
+    heading = if curve.is_reversed { -forward } else { forward }
+    found.push(Arrow { at: stretch[middle], degrees: -heading.angle().to_degrees().round() })
   }
 
   found

@@ -1,6 +1,7 @@
-import ./helpers { point }
+import ./helpers { circle }
 
 test "arrowheads follow the path, in the picture's clockwise degrees" {
-  square = [point(0, 0), point(1.5, 0), point(1.5, 1.5), point(0, 1.5)]
-  expect arrows(square).map(arrow => arrow.degrees) == [0.0, -90.0, -180.0, 90.0]
+  ring = circle(0, 0, 1)
+  expect arrows(ring).map(arrow => arrow.degrees) == [-135.0, 135.0, 45.0, -45.0]
+  expect arrows(ring.reversed()).map(arrow => arrow.degrees) == [45.0, -45.0, -135.0, 135.0]
 }

@@ -83,7 +83,7 @@ view Curve() {
   >
     <polygon class="casing" points={@points}/>
     <polygon class="line" points={@points}/>
-    for i, arrow in drawing.arrows(bench.path) key i {
+    for i, arrow in drawing.arrows(bench.scene.contour) key i {
       <g
         class="arrow"
         transform="translate({drawing.x(arrow.at)} {drawing.y(arrow.at)}) rotate({arrow.degrees})"
