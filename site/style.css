@@ -11,7 +11,7 @@
   --font-math: "STIX Two Text", Cambria, "Times New Roman", "Liberation Serif", serif;
 }
 
-:root, .dark {
+.dark {
   --background: var(--night);
   --card: var(--panel);
   --popover: var(--panel);

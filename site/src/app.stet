@@ -7,6 +7,7 @@ import ./lesson { Lesson, LessonPicker }
 import ./plane { Plane }
 import ./pole_table { PoleTable }
 import ./readout { Readout }
+import ./strip_chart { StripChart }
 import ./toolbar { Toolbar }
 
 view Page() {
@@ -25,6 +26,7 @@ view Page() {
       <div class="results">
         <Readout/>
         <div class="panel ledger"><PoleTable/></div>
+        <StripChart/>
         <JumpList/>
       </div>
     </main>

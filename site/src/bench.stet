@@ -6,10 +6,12 @@ import ./jumps { JumpLog, Snapshot }
 import ./rational { Rational }
 import ./reading { Reading }
 import ./scene { Piece, Scene }
+import ./tape { Tape }
 
 pub var scene = experiments.starting_scene(:jump)
 pub var selected: Piece? = none
 pub var log = JumpLog()
+pub var recent = Tape()
 
 // During a drag, this is the scene as it was before.
 var before_drag: Scene? = none
@@ -59,7 +61,11 @@ pub fn open(next: Scene) {
 
 // A drag holds the scene, shows a preview at each move, and then keeps or drops the last of them.
 pub fn hold() { @before_drag = @scene }
-pub fn preview(next: Scene) { show(next) }
+
+pub fn preview(next: Scene) {
+  if next != @scene { show(next) }
+}
+
 pub fn drop_preview() { restore(@before_drag.take() else return) }
 
 pub fn keep_preview() {
@@ -80,9 +86,13 @@ fn show(next: Scene) {
   take_note()
 }
 
-fn forget_past() { @log = JumpLog() }
+fn forget_past() {
+  @log = JumpLog()
+  @recent = Tape()
+}
 
 fn take_note() {
+  @recent.record(@reading.value()?.rounded())
   value = @reading.value() else return
   @log.record(Snapshot { function: @function, path: @path, value })
 }

@@ -1,0 +1,11 @@
+svg { display: block; width: 100%; height: 64px; }
+line, polyline { fill: none; vector-effect: non-scaling-stroke; }
+line { stroke: #ffffff30; }
+polyline { stroke: currentColor; stroke-width: 2; stroke-linejoin: round; }
+polyline.im { stroke-dasharray: 5 3; }
+rect { fill: currentColor; opacity: 0.25; shape-rendering: crispEdges; }
+
+.legend { display: flex; gap: 12px; font-size: 0.8rem; }
+.re { color: var(--pole); }
+.im { color: #b4a5ff; }
+.gap { color: var(--alarm); }
