@@ -12,6 +12,7 @@ main {
 }
 
 .stage, .results { display: grid; grid-template-columns: minmax(0, 1fr); gap: 10px; }
+.pair { display: grid; grid-template-columns: repeat(auto-fit, minmax(210px, 1fr)); gap: 10px; }
 .ledger { padding-block: 2px; }
 
 @media (width < 980px) {

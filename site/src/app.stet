@@ -7,6 +7,7 @@ import ./lesson { Lesson, LessonPicker }
 import ./plane { Plane }
 import ./pole_table { PoleTable }
 import ./readout { Readout }
+import ./route_plot { RoutePlot }
 import ./strip_chart { StripChart }
 import ./toolbar { Toolbar }
 
@@ -27,7 +28,10 @@ view Page() {
         <Readout/>
         <div class="panel ledger"><PoleTable/></div>
         <StripChart/>
-        <JumpList/>
+        <div class="pair">
+          <JumpList/>
+          <RoutePlot/>
+        </div>
       </div>
     </main>
     <Tooltips/>

@@ -1,6 +1,8 @@
 // What page tests do to the plane and read from it. Places are as they're written on the axes.
 import test_tabs { BrowserTab, css }
 
+import ./complex { Complex }
+
 pub fn move_to(tab: BrowserTab, re: F64, im: F64) {
   tab.point_at(css("#plane"), re * 100.0, im * -100.0)
 }
@@ -29,3 +31,10 @@ pub const first_value = "= (2 + 4i)π/5"
 pub fn logged(tab: BrowserTab) -> List<Text> { tab.texts(css(".jumps li")) }
 
 pub fn drawn_path(tab: BrowserTab) -> Text { tab.attribute(css(".curve .line"), "points") else "" }
+
+// Reads a place in a picture from two of an element's attributes, and turns it so that y points up.
+pub fn place(tab: BrowserTab, selector: Str, x: Str, y: Str) -> Complex {
+  re = tab.attribute(css(selector), x)?.to_float() else panic("x isn't a number")
+  im = tab.attribute(css(selector), y)?.to_float() else panic("y isn't a number")
+  Complex { re, im: -im }
+}
