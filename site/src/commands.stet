@@ -6,11 +6,13 @@ import ./grip { snap_steps }
 import ./marks { Kind, Mark, Name, Order }
 import ./pointer
 import ./scene { Piece, Scene }
+import ./walk
 
 pub table Command | label: Str                         | keys: Keys {
   add_pole        | "Add a pole"                       | "p"
   add_zero        | "Add a zero"                       | "z"
   reverse         | "Reverse"                          | "r"
+  walk            | "Walk it"                          | "w"
   corner          | "Switch between corner and smooth" | "c"
   remove          | "Remove"                           | "delete"
   undo            | "Undo"                             | "mod+z"
@@ -38,7 +40,7 @@ pub fn is_available(command: Command) -> Bool {
     :remove => bench.selected is some(piece) and bench.scene.can_remove(piece)
     :undo => bench.can_undo
     :redo => bench.can_redo
-    :reverse | :cancel => true
+    :reverse | :walk | :cancel => true
   }
 }
 
@@ -49,6 +51,7 @@ pub fn run(command: Command) {
     :add_pole => add(:pole)
     :add_zero => add(:zero)
     :reverse => bench.commit(Scene { ..bench.scene, contour: bench.scene.contour.reversed() })
+    :walk => walk.start_or_stop()
     :corner => switch_corner()
     :remove => remove_selected()
     :undo => bench.go_back()

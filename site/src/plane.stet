@@ -11,6 +11,7 @@ import ./pointer
 import ./reading { Term }
 import ./scene { Piece }
 import ./spline { Handle }
+import ./walk { Walker }
 import ./wording
 
 live points = drawing.points(bench.path)
@@ -35,6 +36,7 @@ pub view Plane() {
       <Shade/>
       <Axes/>
       <Curve/>
+      <Walker/>
       for term in bench.reading.terms key term.pole.name { <Halo term={term}/> }
       for index, handle in bench.scene.contour.handles key index {
         <Knob index={index} handle={handle}/>

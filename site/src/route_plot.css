@@ -4,6 +4,8 @@ text { font-size: 14px; text-anchor: middle; dominant-baseline: middle; }
 .axis { stroke: #ffffff24; }
 
 .trail { fill: none; stroke: white; stroke-width: 2; stroke-linejoin: round; }
+.faint { opacity: 0.2; }
+.so-far { fill: var(--pole); stroke: white; }
 .goal { fill: none; stroke: white; }
 
 .leg { fill: var(--pole); font-weight: 600; }

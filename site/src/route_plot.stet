@@ -1,6 +1,7 @@
 import ./bench
 import ./complex { Complex }
 import ./routes { Leg, outer_size }
+import ./walk
 
 pub view RoutePlot() {
   live layout = routes.lay_out(bench.reading)
@@ -33,7 +34,11 @@ view Trail(trail: [Complex]) {
   <line class="axis" x1={-outer_size} x2={outer_size} y1={start.im} y2={start.im}/>
   <line class="axis" y1={-outer_size} y2={outer_size} x1={start.re} x2={start.re}/>
   <text class="note" x={start.re - 8.0} y={start.im + 10.0}>"0"</text>
-  <polyline class="trail" points={points(trail)}/>
+  <polyline class="trail" class.faint={walk.is_walking} points={points(trail)}/>
+  if walk.edges_walked is some(edges) {
+    <polyline class="trail" points={points(trail[..=edges])}/>
+    <circle class="so-far" cx={trail[edges].re} cy={trail[edges].im} r="5"/>
+  }
   <circle class="goal" cx={end.re} cy={end.im} r="7"/>
 }
 

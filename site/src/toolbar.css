@@ -2,3 +2,4 @@
 .history { display: flex; margin-inline-start: auto; }
 .pole { display: flex; color: var(--pole); }
 .zero { display: flex; color: var(--zero); }
+[aria-pressed="true"] { box-shadow: inset 0 0 0 1px var(--pole); color: var(--pole); }

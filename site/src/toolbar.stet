@@ -1,12 +1,14 @@
 import icons { Icon }
 
 import ./commands { Command }
+import ./walk
 
 pub view Toolbar() {
   <div class="toolbar" role="group" aria-label="Tools">
     <Tool command={:add_pole}><span class="pole"><Icon name={icons.x}/></span></Tool>
     <Tool command={:add_zero}><span class="zero"><Icon name={icons.circle}/></span></Tool>
     <Tool command={:reverse}><Icon name={icons.arrow_left_right}/></Tool>
+    <Tool command={:walk} aria-pressed={walk.is_walking}><Icon name={icons.footprints}/></Tool>
     <div class="history">
       <IconTool command={:undo}><Icon name={icons.undo_2}/></IconTool>
       <IconTool command={:redo}><Icon name={icons.redo_2}/></IconTool>
@@ -14,8 +16,8 @@ pub view Toolbar() {
   </div>
 }
 
-view Tool(command: Command, children: view()) {
-  <button disabled={not commands.is_available(command)} on.click={commands.run(command)}>
+view Tool(command: Command, children: view(), ...button) {
+  <button ... disabled={not commands.is_available(command)} on.click={commands.run(command)}>
     children()
     {command.label}
   </button>
