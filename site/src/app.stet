@@ -1,3 +1,4 @@
+import widgets/toasts { ToastList }
 import widgets/tooltips { Tooltips }
 
 import ./commands
@@ -34,6 +35,7 @@ view Page() {
         </div>
       </div>
     </main>
+    <ToastList/>
     <Tooltips/>
   </div>
 }

@@ -4,6 +4,7 @@ import widgets/shortcuts { Keys }
 import ./bench
 import ./grip { snap_steps }
 import ./marks { Kind, Mark, Name, Order }
+import ./pen
 import ./pointer
 import ./scene { Piece, Scene }
 import ./walk
@@ -11,6 +12,7 @@ import ./walk
 pub table Command | label: Str                         | keys: Keys {
   add_pole        | "Add a pole"                       | "p"
   add_zero        | "Add a zero"                       | "z"
+  draw            | "Draw a path"                      | "d"
   reverse         | "Reverse"                          | "r"
   walk            | "Walk it"                          | "w"
   corner          | "Switch between corner and smooth" | "c"
@@ -40,16 +42,17 @@ pub fn is_available(command: Command) -> Bool {
     :remove => bench.selected is some(piece) and bench.scene.can_remove(piece)
     :undo => bench.can_undo
     :redo => bench.can_redo
-    :reverse | :walk | :cancel => true
+    :draw | :reverse | :walk | :cancel => true
   }
 }
 
 pub fn run(command: Command) {
-  if bench.is_held and command != :cancel { return }
+  if pointer.is_down and command != :cancel { return }
   if not is_available(command) { return }
   match command {
     :add_pole => add(:pole)
     :add_zero => add(:zero)
+    :draw => if pen.is_on { pen.put_down() } else { pen.pick_up() }
     :reverse => bench.commit(Scene { ..bench.scene, contour: bench.scene.contour.reversed() })
     :walk => walk.start_or_stop()
     :corner => switch_corner()

@@ -3,6 +3,7 @@ import ./bench
 import ./commands
 import ./grid { Point, board_x, board_y, steps_per_unit }
 import ./marks { Mark, highest_order }
+import ./pen
 import ./scene { Piece }
 import ./wording
 
@@ -24,6 +25,7 @@ pub view Inspector() {
         </label>
         <Remove/>
       }
+      _ if pen.is_on => <p>"Draw a loop on the plane, in one stroke. It closes when you let go."</p>
       else => {
         <p class="muted">
           "Pull the curve anywhere to bend it, or drag the background to slide it. Drag a pole or a zero to move it."

@@ -20,6 +20,10 @@ svg {
 .curve, .knob, .marker, .halo { outline: none; cursor: grab; }
 svg.dragging, svg.dragging * { cursor: grabbing; }
 
+svg.sketching, svg.sketching * { cursor: crosshair; }
+.sketching :is(.curve, .knob) { opacity: 0.25; }
+.stroke { fill: none; stroke: white; stroke-width: 3; stroke-linecap: round; stroke-linejoin: round; }
+
 .shade { fill: var(--night); opacity: 0.58; }
 
 .axes line { stroke: #ffffff12; }

@@ -7,6 +7,7 @@ import ./drawing { height, unit, width }
 import ./grid { Point }
 import ./marks { Mark, power_at }
 import ./notation
+import ./pen
 import ./pointer
 import ./reading { Term }
 import ./scene { Piece }
@@ -25,6 +26,7 @@ pub view Plane() {
       role="group"
       aria-label="The complex plane"
       tabindex="-1"
+      class.sketching={pen.is_on}
       class.dragging={bench.is_held}
       on.pointerdown={pointer.down(event)}
       on.pointermove={pointer.move(event)}
@@ -42,6 +44,9 @@ pub view Plane() {
         <Knob index={index} handle={handle}/>
       }
       for mark in bench.scene.marks key mark.name.full() { <Marker mark={mark}/> }
+      if pen.is_on {
+        <polyline class="stroke" points={drawing.points(pen.stroke)}/>
+      }
     </svg>
   </div>
 }

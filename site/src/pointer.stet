@@ -3,6 +3,7 @@ import ./bench
 import ./drawing
 import ./grid { Point }
 import ./grip { Grip }
+import ./pen
 
 // These are in screen pixels. A press is a click until it has moved as far as the slack.
 const mouse_reach = 15.0
@@ -15,22 +16,34 @@ data Press { pointer_id: Int, at: Point, reach: Int, grip: Grip? = none }
 
 var press: Press? = none
 
+pub live is_down = @press is not none
+
 pub fn down(event: PointerEvent) {
   if event.button != 0 or @press is not none { return }
   reach = drawing.steps_across(if event.touch { finger_reach } else { mouse_reach }, event)
   @press = Press { pointer_id: event.id, at: drawing.point_under(event), reach }
+  if pen.is_on {
+    bench.hold()
+    pen.draw_to(drawing.point_under(event))
+  }
 }
 
 pub fn move(event: PointerEvent) {
   held = press_by(event) else return
   at = drawing.point_under(event)
+  if pen.is_on { return pen.draw_to(at) }
   if held.grip is none and at.is_within(drawing.steps_across(slack, event), held.at) { return }
   bench.preview((held.grip else take_grip(held)).pulled(at))
 }
 
 pub fn up(event: PointerEvent) {
   held = press_by(event) else return
-  if held.grip is none { bench.preview(take_grip(held).scene) }
+  if pen.is_on {
+    pen.finish_stroke()
+  } else if held.grip is none {
+    bench.preview(take_grip(held).scene)
+  }
+
   @press = none
   bench.keep_preview()
 }
@@ -45,8 +58,8 @@ fn take_grip(held: Press) -> Grip {
 
 // Puts back whatever is being dragged.
 pub fn cancel() {
-  if @press is none { return }
   @press = none
+  pen.put_down()
   bench.drop_preview()
 }
 

@@ -1,0 +1,39 @@
+// While the pen is on, a drag draws a new path in place of moving anything.
+import widgets/toasts
+
+import ./bench
+import ./grid { Point }
+import ./scene { Scene }
+import ./sketch { contour_along }
+
+// A move of no more than this many grid steps is only the hand shaking.
+const tremor_steps = 40
+
+pub var is_on = false
+pub var stroke: List<Point> = []
+
+pub fn pick_up() {
+  @is_on = true
+  bench.select(none)
+}
+
+pub fn put_down() {
+  @is_on = false
+  @stroke = []
+}
+
+pub fn draw_to(at: Point) {
+  if @stroke.last() is some(last) and last.is_within(tremor_steps, at) { return }
+  @stroke.push(at)
+}
+
+pub fn finish_stroke() {
+  drawn = contour_along(@stroke) else {
+    @stroke = []
+    toasts.show("That was too short to be a loop. Hold down while you draw one.")
+    return
+  }
+
+  bench.preview(Scene { ..bench.scene, contour: drawn })
+  put_down()
+}

@@ -1,0 +1,43 @@
+// Turns a freehand stroke into a contour.
+import ./complex { Complex }
+import ./contour { Contour, Handles, most_handles }
+import ./grid { Point, nearest_on_board }
+import ./spline { Handle }
+
+// These are lengths in the plane.
+const shortest_stroke = 0.8
+const least_spacing = 0.25
+const most_spacing = 1.2
+
+// A stretch that's this much longer than its chord has bent by about a fifth of a turn.
+const bent_ratio = 1.07
+
+// Returns none if the stroke is too short to be a loop.
+pub fn contour_along(stroke: [Point]) -> Contour? {
+  var length = 0.0
+  for i in 1..stroke.size { length += distance(stroke[i - 1], stroke[i]) }
+  if length < shortest_stroke { return none }
+
+  places = spaced_out(stroke, max(least_spacing, length / F64(most_handles - 1)))
+  Contour { handles: try Handles.of(places.map(at => Handle { at: nearest_on_board(at.x, at.y) })) }
+}
+
+// Picks places for handles, which are as close as `spacing` only where the stroke bends sharply.
+fn spaced_out(stroke: [Point], spacing: F64) -> List<Point> {
+  var places: List<Point> = [stroke[0]]
+  var walked = 0.0
+  for i in 1..stroke.size {
+    walked += distance(stroke[i - 1], stroke[i])
+    is_bent = walked > bent_ratio * distance(places[places.size - 1], stroke[i])
+    if walked >= spacing and (is_bent or walked >= most_spacing) {
+      places.push(stroke[i])
+      walked = 0.0
+    }
+  }
+
+  // A last handle that's right beside the first would put a kink where the loop closes.
+  if distance(places[0], places[places.size - 1]) < spacing / 2.0 { _ = places.pop() }
+  places
+}
+
+fn distance(from: Point, to: Point) -> F64 { (Complex.at(to) - Complex.at(from)).abs() }
