@@ -1,3 +1,4 @@
+import site
 import widgets/toasts { ToastList }
 import widgets/tooltips { Tooltips }
 
@@ -9,14 +10,18 @@ import ./plane { Plane }
 import ./pole_table { PoleTable }
 import ./readout { Readout }
 import ./route_plot { RoutePlot }
+import ./sharing { ShareButton }
 import ./strip_chart { StripChart }
 import ./toolbar { Toolbar }
+
+const config = site.Config { base: "./" }
 
 view Page() {
   <div class="app dark" on.keydown={commands.press(event)}>
     <header>
       <h1>"Contour Around the Poles"</h1>
       <LessonPicker/>
+      <ShareButton/>
     </header>
     <main>
       <div class="stage">

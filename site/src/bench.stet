@@ -1,14 +1,16 @@
 // The page's state: the scene, and all that follows from it.
+import router
 import extra/undo { History }
 
 import ./experiments
 import ./jumps { JumpLog, Snapshot }
+import ./link
 import ./rational { Rational }
 import ./reading { Reading }
 import ./scene { Piece, Scene }
 import ./tape { Tape }
 
-pub var scene = experiments.starting_scene(:jump)
+pub var scene = link.decode(router.fragment()) else experiments.starting_scene(:jump)
 pub var selected: Piece? = none
 pub var log = JumpLog()
 pub var recent = Tape()

@@ -1,0 +1,30 @@
+import ./helpers { Outline, Sample, contour_of, marks_of }
+
+test "a scene comes back from its link" (
+  samples: List<Sample>,
+  outline: Outline,
+  experiment: Experiment,
+  is_reversed: Bool,
+) {
+  shown = Scene {
+    experiment,
+    marks: marks_of(samples, 0.707),
+    contour: Contour { ..contour_of(outline), is_reversed },
+  }
+
+  expect decode(encode(shown)) == shown
+}
+
+const triangle = "s.900.0_c.0.900_s.-900.0_twice"
+
+test "a link can't make a scene that the page couldn't" {
+  expect decode("p.7.3900.0.3_{triangle}") is not none
+  wrong = each("p.8.0.0.1", "p.0.0.0.4", "z.0.3901.0.1", "p.0.0.0.1_p.0.5.5.1", "s.0.99999", "x")
+  expect decode("{wrong}_{triangle}") is none
+  expect decode("s.0.0_s.9.9_twice") is none
+}
+
+test "a link that's been cut short is refused" {
+  whole = "p.0.0.0.1_s.0.-900_{triangle}"
+  expect decode(whole.first_bytes(each(0..whole.size))) is none
+}
