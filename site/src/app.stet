@@ -3,6 +3,7 @@ import widgets/toasts { ToastList }
 import widgets/tooltips { Tooltips }
 
 import ./commands
+import ./help { HelpButton }
 import ./inspector { Inspector }
 import ./jump_list { JumpList }
 import ./lesson { Lesson, LessonPicker }
@@ -22,6 +23,7 @@ view Page() {
       <h1>"Contour Around the Poles"</h1>
       <LessonPicker/>
       <ShareButton/>
+      <HelpButton/>
     </header>
     <main>
       <div class="stage">

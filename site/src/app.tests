@@ -1,5 +1,7 @@
 import test_tabs { css, open_tab }
 
+import ./steps { first_value, shown_value }
+
 with test_tabs
 
 test "the plane shows each mark in its place, with y pointing up" {
@@ -20,4 +22,13 @@ test "the first screen shows the function, each residue and both values" {
   expect tab.texts(css(".value")) == ["= (2 + 4i)π/5"]
   expect tab.texts(css(".readout dd")) == ["1.256637 + 2.513274i", "1.256637 + 2.513274i"]
   expect tab.has_text(css(".verdict"), "They agree.")
+}
+
+test "the help lists the keys, which do nothing while it's open" {
+  tab = open_tab("/")
+  tab.click("How it works")
+  expect tab.has_text(css("dl.shortcuts"), "Reverse")
+  tab.press("r")
+  tab.click("Close")
+  expect tab.count(css("dialog")) == 0 and shown_value(tab) == first_value
 }
