@@ -23,7 +23,7 @@
 }
 
 .panel {
-  padding: 12px 16px;
+  padding: 10px 14px;
   border: 1px solid var(--border);
   border-radius: 12px;
   background: var(--panel);

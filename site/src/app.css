@@ -6,17 +6,19 @@ h1 { margin: 0 auto 0 0; font: 500 1.6rem var(--font-math); }
 /* The plane is as wide as it can be while all of it, and its controls, fit in the window. */
 main {
   display: grid;
-  grid-template-columns: minmax(0, max(560px, (100dvh - 225px) * 4 / 3)) minmax(440px, 1fr);
-  align-items: start;
+  grid-template-columns: minmax(0, max(560px, (100dvh - 220px) * 4 / 3)) minmax(440px, 1fr);
   gap: 20px;
 }
 
 .stage, .results { display: grid; grid-template-columns: minmax(0, 1fr); gap: 10px; }
+.stage { position: sticky; top: 10px; align-self: start; }
+.results { grid-template-rows: auto auto auto 1fr; }
 .pair { display: grid; grid-template-columns: repeat(auto-fit, minmax(210px, 1fr)); gap: 10px; }
 .ledger { padding-block: 2px; }
 
 @media (width < 980px) {
   .app { padding-inline: 10px; }
   main { grid-template-columns: minmax(0, 1fr); gap: 12px; }
+  .stage { position: static; }
   h1 { font-size: 1.3rem; }
 }

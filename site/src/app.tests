@@ -32,3 +32,10 @@ test "the help lists the keys, which do nothing while it's open" {
   tab.click("Close")
   expect tab.count(css("dialog")) == 0 and shown_value(tab) == first_value
 }
+
+test "a crowded scene fits a phone, with no number cut off" {
+  tab = open_tab("/")
+  tab.resize(390, 800)
+  for key in ["p", "z", "p", "z", "p", "p"] { tab.press(key) }
+  expect not tab.overflows_horizontally(css("html, .poles, td"))
+}

@@ -1,4 +1,5 @@
-.entries { height: 220px; overflow-y: auto; }
+.jumps { display: flex; flex-direction: column; }
+.entries { flex: auto; height: 150px; overflow-y: auto; }
 p { margin: 4px 0; }
 
 ol { margin: 0; padding-inline-start: 2em; list-style: decimal; font-size: 0.85rem; }

@@ -58,15 +58,10 @@ pub fn factors(marks: [Mark]) -> Factors {
   found
 }
 
-// Whether a mark shares its place with one of the other kind, so that some or all of it cancels.
-pub fn meets_opposite(marks: [Mark], mark: Mark) -> Bool {
-  marks.any(other => other.at == mark.at and other.name.kind != mark.name.kind)
-}
-
-// Poles that share a place act as one, which has a name such as "A+C".
-pub fn pole_name_at(marks: [Mark], at: Point) -> Text {
-  poles = marks.filter(mark => mark.at == at and mark.name.kind == :pole)
-  poles.map(mark => mark.name.short()).sorted().join("+")
+// Marks of one kind that share a place act as one, which has a name such as "A+C".
+pub fn names_at(marks: [Mark], at: Point, kind: Kind) -> Text {
+  stack = marks.filter(mark => mark.at == at and mark.name.kind == kind)
+  stack.map(mark => mark.name.short()).sorted().join("+")
 }
 
 // Wherever the two are in the list, the function is the same as if neither were there.

@@ -17,5 +17,5 @@ test "orders cancel one for one" {
 test "poles at the same place merge" {
   stacked = [pole(2, 0, 0), pole(1, 1, 0), pole(0, 0, 0, order: 2)]
   expect factors(stacked).get(point(0, 0)) == -3
-  expect pole_name_at(stacked, point(0, 0)) == "A+C"
+  expect names_at(stacked, point(0, 0), :pole) == "A+C"
 }

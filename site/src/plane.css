@@ -53,7 +53,7 @@ svg.sketching, svg.sketching * { cursor: crosshair; }
 .halo { color: white; }
 .halo.enclosed { color: var(--pole); }
 .halo.too-close { color: var(--alarm); }
-.zone { fill: var(--night); stroke: currentColor; stroke-width: 1; }
+.zone { fill: var(--night); fill-opacity: 0.75; stroke: currentColor; stroke-width: 1; }
 .glow { fill: currentColor; opacity: 0; transition: opacity 150ms; }
 .enclosed .glow { opacity: 0.25; }
 .too-close .glow { opacity: 0.55; }

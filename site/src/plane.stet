@@ -5,7 +5,7 @@ import ./clearance
 import ./commands
 import ./drawing { height, unit, width }
 import ./grid { Point }
-import ./marks { Mark, power_at }
+import ./marks { Mark, names_at, power_at }
 import ./notation
 import ./pen
 import ./pointer
@@ -39,10 +39,10 @@ pub view Plane() {
       <Axes/>
       <Curve/>
       <Walker/>
-      for term in bench.reading.terms key term.pole.name { <Halo term={term}/> }
       for index, handle in bench.scene.contour.handles key index {
         <Knob index={index} handle={handle}/>
       }
+      for term in bench.reading.terms key term.pole.name { <Halo term={term}/> }
       for mark in bench.scene.marks key mark.name.full() { <Marker mark={mark}/> }
       if pen.is_on {
         <polyline class="stroke" points={drawing.points(pen.stroke)}/>
@@ -161,6 +161,8 @@ view Knob(index: Size, handle: Handle) {
 }
 
 view Marker(mark: Mark) {
+  live names = names_at(bench.scene.marks, mark.at, mark.name.kind)
+
   // What's left at this place is nothing, or is of the other kind.
   live is_cancelled = power_at(bench.scene.marks, mark.at) * mark.power() <= 0
 
@@ -177,9 +179,9 @@ view Marker(mark: Mark) {
       for ring in 1..mark.order { <circle class="order" r={10 + 4 * ring}/> }
     </g>
     if mark.name.kind == :zero {
-      <Label at={mark.at} is_below={true}>{mark.name.short()}</Label>
+      <Label at={mark.at} is_below={true}>{@names}</Label>
     } else if @is_cancelled {
-      <Label at={mark.at}>"{mark.name.short()} cancelled"</Label>
+      <Label at={mark.at}>"{@names} cancelled"</Label>
     }
   </Selectable>
 }

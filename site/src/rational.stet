@@ -1,7 +1,7 @@
 // A rational function, with all that can be known about it before there's a path.
 import ./exact { Fraction }
 import ./grid { Point }
-import ./marks { Factors, Mark, net_order, pole_name_at }
+import ./marks { Factors, Mark, names_at, net_order }
 import ./residue { residue_at }
 
 pub data Pole { name: Text, at: Point, order: Int, residue: Fraction }
@@ -18,7 +18,7 @@ pub type Rational {
       any pole in @poles { pole.at == at }
     }
   }
-  claim every pole in @poles { pole.name == pole_name_at(@marks, pole.at) }
+  claim every pole in @poles { pole.name == names_at(@marks, pole.at, :pole) }
   // No pole is counted twice.
   claim every i in 0..@poles.size {
     every j in 0..i { @poles[i].at != @poles[j].at }
@@ -33,7 +33,7 @@ pub fn Rational.new(placed: [Mark]) -> Rational {
     invariant every pole in poles { not _rest.has(pole.at) }
 
     if power > 0 { continue }
-    name = pole_name_at(placed, at)
+    name = names_at(placed, at, :pole)
     poles.push(Pole { name, at, order: -power, residue: residue_at(factors, at) })
   }
 

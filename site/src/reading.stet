@@ -6,7 +6,7 @@ import ./complex { Complex }
 import ./contour { Contour }
 import ./exact { Fraction, Gaussian }
 import ./grid { Point }
-import ./marks { net_order, pole_name_at }
+import ./marks { names_at, net_order }
 import ./quadrature { Integral, integrate }
 import ./rational { Pole, Rational }
 import ./winding { reversing_negates, turns, winding_number }
@@ -53,7 +53,7 @@ pub fn Reading.new(function: Rational, path: [Point]) -> Reading {
   // There's never a value while the path is too close to a pole, and that pole is named.
   claim every at: Point {
     if net_order(function.marks, at) < 0 and grazes(path, at) {
-      result.outcome is :withheld(names) and names.has(pole_name_at(function.marks, at))
+      result.outcome is :withheld(names) and names.has(names_at(function.marks, at, :pole))
     }
   }
 

@@ -1,4 +1,5 @@
-svg { display: block; width: 100%; height: 184px; }
+.routes { display: flex; flex-direction: column; }
+svg { flex: auto; width: 100%; height: 165px; }
 text { font-size: 14px; text-anchor: middle; dominant-baseline: middle; }
 .note { fill: var(--muted-foreground); }
 .axis { stroke: #ffffff24; }

@@ -21,7 +21,7 @@ pub view RoutePlot() {
       }
     </svg>
     <p id="routes-caption">
-      "The running total along the path (white) ends where the " <b>"poles’ arrows"</b> " do."
+      "The path’s running total (white) ends where the " <b>"poles’ arrows"</b> " do."
     </p>
   </section>
 }

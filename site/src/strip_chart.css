@@ -1,4 +1,4 @@
-svg { display: block; width: 100%; height: 64px; }
+svg { display: block; width: 100%; height: 56px; }
 line, polyline { fill: none; vector-effect: non-scaling-stroke; }
 line { stroke: #ffffff30; }
 polyline { stroke: currentColor; stroke-width: 2; stroke-linejoin: round; }
