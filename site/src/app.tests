@@ -39,3 +39,8 @@ test "a crowded scene fits a phone, with no number cut off" {
   for key in ["p", "z", "p", "z", "p", "p"] { tab.press(key) }
   expect not tab.overflows_horizontally(css("html, .poles, td"))
 }
+
+test "random use never makes the page panic" {
+  set_time_limit(180s)
+  open_tab("/").run_random_steps(40)
+}

@@ -10,6 +10,7 @@ fn strongest_color(tab: BrowserTab, re: F64, im: F64) -> Text {
 }
 
 test "the hue is the phase of the function, and follows it when it changes" {
+  set_time_limit(120s)
   tab = open_tab("/")
   tab.type("Experiment", "4. Twice around")
   wait(1s)

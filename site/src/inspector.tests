@@ -85,3 +85,10 @@ test "the path runs straight between two corners" {
 
   expect drawn_path(tab).contains(" -80,101.2 ")
 }
+
+test "the arrow keys still move what has the focus after an undo" {
+  tab = open_tab("/")
+  tab.focus(role(:button, "Pole A"))
+  for key in ["up", "ctrl+z", "left"] { tab.press(key) }
+  expect tab.value("Re") == "-1.05" and tab.value("Im") == "0"
+}
