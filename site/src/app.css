@@ -6,7 +6,7 @@ h1 { margin: 0 auto 0 0; font: 500 1.6rem var(--font-math); }
 /* The plane is as wide as it can be while all of it, and its controls, fit in the window. */
 main {
   display: grid;
-  grid-template-columns: minmax(0, max(560px, (100dvh - 220px) * 4 / 3)) minmax(440px, 1fr);
+  grid-template-columns: minmax(0, max(610px, (100dvh - 220px) * 4 / 3)) minmax(440px, 1fr);
   gap: 20px;
 }
 

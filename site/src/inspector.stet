@@ -28,7 +28,7 @@ pub view Inspector() {
       _ if pen.is_on => <p>"Draw a loop on the plane, in one stroke. It closes when you let go."</p>
       else => {
         <p class="muted">
-          "Pull the curve anywhere to bend it, or drag the background to slide it. Drag a pole or a zero to move it."
+          "Pull the path to bend it, drag the background to slide it, or move a pole or a zero."
         </p>
       }
     }

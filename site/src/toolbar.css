@@ -1,4 +1,5 @@
 .toolbar { display: flex; flex-wrap: wrap; gap: 6px; }
+.toolbar > button { padding-inline: 8px; }
 .history { display: flex; margin-inline-start: auto; }
 .pole { display: flex; color: var(--pole); }
 .zero { display: flex; color: var(--zero); }
