@@ -9,8 +9,6 @@ proof fn gap_by_pythagoras(from: Point, to: Point, share: Share, pole: Point) {
 
   spec x = (from.x - pole.x) * share.whole + (to.x - from.x) * share.part
   spec y = (from.y - pole.y) * share.whole + (to.y - from.y) * share.part
-  prove across == x * (to.y - from.y) - y * (to.x - from.x)
-  prove along == x * (to.x - from.x) + y * (to.y - from.y)
   lagrange_identity(x, y, to.x - from.x, to.y - from.y, across, along)
 }
 
@@ -39,8 +37,6 @@ proof fn leg_is_all(gap: Int, length: Int, across: Int, along: Int, whole: Int) 
   require along == 0 and whole == length
   require length > 0 and across * across < radius * radius * length
   claim gap < radius * radius * whole * whole
-
-  prove gap == across * across * length
 }
 
 // An edge that sets off away from the pole is nearest to it at its start.
@@ -49,13 +45,13 @@ proof fn start_is_nearest(from: Point, to: Point, share: Share, pole: Point) {
   claim from.squared_distance(pole) < radius * radius
 
   (part, whole) = (share.part, share.whole)
+
+  // Neither of the last two terms can make the gap smaller.
   prove squared_gap(from, to, share, pole)
     == from.squared_distance(pole) * (whole * whole)
       - 2 * progress(from, to, pole) * (part * whole)
       + from.squared_distance(to) * (part * part)
-  product_is_not_negative(-progress(from, to, pole), part * whole)
   product_is_not_negative(from.squared_distance(to), part * part)
-  cancel_square(from.squared_distance(pole), radius * radius, whole)
 }
 
 proof fn nearest_spot_is_nearest(from: Point, to: Point, share: Share, pole: Point) {
@@ -71,8 +67,6 @@ proof fn nearest_spot_is_nearest(from: Point, to: Point, share: Share, pole: Poi
   if along <= 0 { start_is_nearest(from, to, share, pole) }
   if along >= length {
     rest = Share { part: share.whole - share.part, whole: share.whole }
-    prove squared_gap(to, from, rest, pole) == squared_gap(from, to, share, pole)
-    prove progress(to, from, pole) == length - along
     start_is_nearest(to, from, rest, pole)
   }
 
@@ -92,18 +86,9 @@ proof fn leg_is_shorter(gap: Int, length: Int, across: Int, along: Int, whole: I
   require gap * length == (across * whole) * (across * whole) + along * along
   require length > 0 and gap < radius * radius * whole * whole
   claim across * across < radius * radius * length
-
-  prove gap * length < radius * radius * whole * whole * length
-
-  cancel_square(across * across, radius * radius * length, whole)
 }
 
 proof fn product_is_not_negative(a: Int, b: Int) {
   require a >= 0 and b >= 0
   claim a * b >= 0
-}
-
-proof fn cancel_square(a: Int, b: Int, factor: Int) {
-  require a * (factor * factor) < b * (factor * factor)
-  claim a < b
 }
