@@ -12,6 +12,8 @@ test "pulling a handle over a pole withholds the value, names the pole, and then
   expect tab.has_text(role(:alert), "too close to pole B.")
   expect tab.count(css(".readout dd")) == 0
   expect windings(tab) == ["+1", "too close", "0"]
+  expect tab.texts(css(".halo.too-close")) == ["B"]
+  expect tab.attribute(css(".halo.too-close .zone"), "r") == "10"
 
   move_to(tab, 1.8, 1.2)
   tab.pointer_up()
@@ -50,6 +52,15 @@ test "Escape puts back what's being dragged" {
   tab.press("escape")
   move_to(tab, 3, 1)
   tab.pointer_up()
+  expect shown_value(tab) == first_value
+}
+
+test "leaving the window puts back what's being dragged" {
+  tab = open_tab("/")
+  press_at(tab, -1, 0)
+  move_to(tab, 3, 0)
+  tab.hide()
+  tab.show()
   expect shown_value(tab) == first_value
 }
 

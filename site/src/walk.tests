@@ -13,6 +13,7 @@ test "a walk counts its way up to each winding number, and then ends" {
   wait(9s)
   expect tab.texts(css(".walker text")) == ["−1.00 turns", "1.00 turns"]
   expect place(tab, ".routes .so-far", "cx", "cy") == place(tab, ".goal", "cx", "cy")
+  expect place(tab, ".walker circle", "cx", "cy").re == 290.0
   wait(2s)
   expect tab.count(css(".walker, .so-far")) == 0
 }
