@@ -31,3 +31,11 @@ test "the first jump after clearing the log isn't lost" {
   drag(tab, [(3, 0), (-1, 0)])
   expect logged(tab) == ["Pole A: winding 0 → +1. Jumped by (2 + 4i)π/5"]
 }
+
+// The two residues are opposite, so with both poles in one lobe the value falls from 4πi/3 to 0.
+test "a pole that's moved to the other lobe in one step is logged" {
+  tab = open_tab("/")
+  tab.type("Experiment", "5. A figure of eight")
+  drag(tab, [(-1.5, 0), (2.2, 0)])
+  expect logged(tab) == ["Pole A: winding −1 → +1. Jumped by −4πi/3"]
+}

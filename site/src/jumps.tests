@@ -1,6 +1,7 @@
 import math { pi }
 
 import ./contour { Contour }
+import ./experiments { starting_scene }
 import ./helpers { Outline, Sample, circle, contour_of, is_about, marks_of, pole, zero }
 import ./reading { Reading }
 
@@ -29,6 +30,13 @@ test "a pole that moves is logged only when it crosses the path" {
     log_of([([pole(0, 0, 0)], ring), ([pole(0, 0.5, 0)], ring), ([pole(0, 2, 0)], ring)]).jumps
   expect jumps.map(jump => jump.causes) == [[:wound("A", 1, 0)]]
   expect is_about(jumps[0].change.rounded(), 0, -2.0 * pi)
+}
+
+test "a pole that hops between the lobes of a figure of eight is logged" {
+  eight = starting_scene(:eight).contour
+  jumps = log_of([([pole(0, -1.5, 0)], eight), ([pole(0, 1.5, 0)], eight)]).jumps
+  expect jumps.map(jump => jump.causes) == [[:wound("A", -1, 1)]]
+  expect is_about(jumps[0].change.rounded(), 0, 4.0 * pi)
 }
 
 test "each change to the function is named" {

@@ -20,3 +20,13 @@ test "a path can go right through a cancelled pole" {
   cancelled = factors([pole(0, 1, 0), zero(0, 1, 0)])
   expect is_about(integrate(cancelled, circle(0, 0, 1).path()).value, 0, 0)
 }
+
+// The test of the residue theorem allows this much error, so it mustn't grow unnoticed.
+test "only a part that's within 10⁻¹³ of the integral's size is taken for rounding" {
+  (noise, signal) = (0.99e-10, -1.01e-10)
+  one = Integral { value: Complex { re: noise, im: signal }, size: 1000.0, trail: [] }
+  other = Integral { ..one, value: Complex { re: signal, im: noise } }
+  expect one.uncertainty().is_near(1e-10, 1e-20)
+  expect one.without_noise() == Complex { im: signal }
+  expect other.without_noise() == Complex { re: signal }
+}

@@ -1,0 +1,39 @@
+import test_tabs { BrowserTab, css, open_tab }
+
+import ./steps { shown_value, windings }
+
+with test_tabs
+
+// Opens a link to these marks, inside a counterclockwise square whose sides are at ±2.8.
+fn open_in_square(marks: [Text]) -> BrowserTab {
+  open_tab("/#{marks.join("_")}_c.2800.-2800_c.2800.2800_c.-2800.2800_c.-2800.-2800_jump")
+}
+
+// The function is z²⁴ / (z - 0.5), so the integral is 2πi / 2²⁴. At the square's corners it's over
+// 10¹³, so the sampling can't tell that from 0.
+test "where rounding spoils the sampling, each method's row shows its own answer" {
+  tab = open_in_square(List.filled_by(8, index => "z.{index}.0.0.3") + ["p.0.500.0.1"])
+  expect tab.texts(css(".readout dt")) == ["Adding up residues", "Integrating numerically"]
+  expect tab.texts(css(".readout dd")) == ["3.74507×10⁻⁷i", "0"]
+  expect shown_value(tab) == "= 3.745×10⁻⁷i"
+  expect tab.has_text(css(".verdict"), "rounding spoils the sampling")
+  expect tab.count(css(".verdict.agreed")) == 0
+
+  tab.click("Start this one over")
+  expect tab.count(css(".verdict.agreed")) == 1
+}
+
+// B is well inside, F is cancelled, and G is just 0.1 from the path.
+test "the warning names every pole that's too close, and no other" {
+  tab = open_in_square([
+    "p.0.2800.0.1", "p.1.0.0.1", "p.2.0.2899.1", "p.3.-2701.0.2", "p.4.0.2899.1",
+    "p.5.0.-2800.1", "z.0.0.-2800.1", "p.6.2700.1000.1",
+  ])
+  expect tab.texts(css(".readout strong")) == ["The path is too close to poles A, C+E and D."]
+  expect tab.has_text(css(".readout .too-close"), "Keep at least 0.1 away")
+  expect shown_value(tab) == "withheld" and tab.count(css(".curve.withheld")) == 1
+  expect windings(tab) == ["too close", "+1", "too close", "too close", "+1"]
+  expect tab.texts(css(".halo.too-close")) == ["A", "C+E", "D"]
+  expect tab.texts(css("tbody tr > :last-child")).map(adds => adds == "?")
+    == [true, false, true, true, false]
+}
