@@ -1,0 +1,61 @@
+part of ratio
+
+spec fn Whole.norm(self) -> Int { @re * @re + @im * @im }
+
+pub proof fn product_is_not_zero(a: Whole, b: Whole) {
+  require not a.is_zero() and not b.is_zero()
+  claim not a.times(b).is_zero()
+
+  prove a.times(b).norm() == a.norm() * b.norm()
+  prove a.norm() > 0 and b.norm() > 0
+
+  product_is_positive(a.norm(), b.norm())
+}
+
+proof fn product_is_positive(a: Int, b: Int) {
+  require a > 0 and b > 0
+  claim a * b > 0
+}
+
+proof fn a_common_factor_cancels(a: Whole, b: Whole, factor: Whole) {
+  require a.times(factor) == b.times(factor) and not factor.is_zero()
+  claim a == b
+
+  if a != b {
+    product_is_not_zero(Whole { re: a.re - b.re, im: a.im - b.im }, factor)
+  }
+}
+
+proof fn factors_swap(a: Whole, b: Whole, c: Whole) {
+  claim a.times(b).times(c) == a.times(c).times(b)
+}
+
+pub proof fn sameness_carries_over(a: Ratio, b: Ratio, c: Ratio) {
+  require a.is_same(b) and b.is_same(c)
+  claim a.is_same(c)
+
+  factors_swap(a.top, b.bottom, c.bottom)
+  factors_swap(b.top, a.bottom, c.bottom)
+  factors_swap(c.top, a.bottom, b.bottom)
+  a_common_factor_cancels(a.top.times(c.bottom), c.top.times(a.bottom), b.bottom)
+}
+
+proof fn cross_product_of_sums(a: Ratio, b: Ratio, c: Ratio, d: Ratio) {
+  claim a.plus(b).top.times(c.plus(d).bottom)
+    == a.top
+      .times(c.bottom)
+      .times(b.bottom.times(d.bottom))
+      .plus(b.top.times(d.bottom).times(a.bottom.times(c.bottom)))
+}
+
+pub proof fn same_terms_have_the_same_sum(a: Ratio, b: Ratio, c: Ratio, d: Ratio) {
+  require a.is_same(c) and b.is_same(d)
+  claim a.plus(b).is_same(c.plus(d))
+
+  product_is_not_zero(a.bottom, b.bottom)
+  product_is_not_zero(c.bottom, d.bottom)
+  cross_product_of_sums(a, b, c, d)
+  cross_product_of_sums(c, d, a, b)
+  prove a.bottom.times(c.bottom) == c.bottom.times(a.bottom)
+  prove b.bottom.times(d.bottom) == d.bottom.times(b.bottom)
+}
