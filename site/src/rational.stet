@@ -11,6 +11,11 @@ pub type Rational {
   pub readonly factors: Factors,
   pub readonly poles: List<Pole>,
 }
+  // The formula, the residues and the sampling all use the function that was placed.
+  claim every at: Point {
+    @factors.get(at) == if net_order(@marks, at) == 0 { none } else { some(net_order(@marks, at)) }
+  }
+  claim every pole in @poles { pole.residue == residue_at(@factors, pole.at) }
   // It has a pole just where the poles that were placed outnumber the zeros.
   claim every pole in @poles { pole.order == -net_order(@marks, pole.at) and pole.order > 0 }
   claim every at: Point {

@@ -8,8 +8,11 @@ import ./exact { Fraction, Gaussian }
 import ./grid { Point }
 import ./marks { names_at, net_order }
 import ./quadrature { Integral, integrate }
+import ./ratio { Ratio, Whole, a_running_sum_stays_the_same }
 import ./rational { Pole, Rational }
 import ./winding { reversing_negates, turns, winding_number }
+
+part proofs/reading
 
 // One pole's part in the sum. It has no winding number while the path is too close to it.
 pub data Term { pole: Pole, winding: Int? }
@@ -23,14 +26,31 @@ pub type Outcome =
 
 pub data Reading { terms: List<Term>, outcome: Outcome }
 
+// In a claim, a value is a Ratio, with its factor of π left out.
+pub spec fn Value.ratio(self) -> Ratio { @times_pi.ratio() }
+
+// This is 2πi times the winding number times the residue.
+pub spec fn share_of(pole: Pole, winding: Int) -> Ratio {
+  pole.residue.ratio().times(Whole { im: 2 }.times(Whole { re: winding }))
+}
+
+// The integral, by the residue theorem.
+pub spec fn residue_sum(poles: [Pole], path: [Point]) -> Ratio {
+  last = poles.last() else return Ratio.zero()
+  residue_sum(poles[..poles.size - 1], path).plus(share_of(last, turns(path, last.at)))
+}
+
 pub fn Value.rounded(self) -> Complex { @times_pi.rounded() * pi }
 
 pub fn Value.minus(self, other: Value) -> Value {
+  claim result.ratio().is_same(@ratio().minus(other.ratio()))
+
   Value { times_pi: @times_pi.minus(other.times_pi) }
 }
 
-// This is 2πi times the winding number times the residue.
 pub fn contribution(pole: Pole, winding: Int) -> Value {
+  claim result.ratio() == share_of(pole, winding)
+
   Value { times_pi: pole.residue.times(Gaussian(0, 2 * winding)) }
 }
 
@@ -64,17 +84,35 @@ pub fn Reading.new(function: Rational, path: [Point]) -> Reading {
     }
   }
 
+  // One value is the sum of 2πi × winding × residue, and the other is sampled along the same path.
+  claim if result.outcome is :found(by_residues, by_sampling) {
+    by_residues.ratio().is_same(residue_sum(function.poles, path))
+      and identical(by_sampling, integrate(function.factors, path))
+  }
+
   terms = function.poles.map(pole => term_for(pole, path))
   too_close = terms.filter(term => term.winding is none).map(term => term.pole.name)
   if not too_close.is_empty() { return Reading { terms, outcome: :withheld(too_close) } }
+  proof terms_add_up_to_residue_sum(terms, function.poles, path)
   Reading { terms, outcome: :found(sum_of(terms), integrate(function.factors, path)) }
 }
 
 fn sum_of(terms: [Term]) -> Value {
+  claim result.ratio().is_same(total_of(terms))
+
   var times_pi = Fraction.zero()
-  for term in terms {
+  for i, term in terms {
+    invariant times_pi.ratio().is_same(total_of(terms[..i]))
+
     count = term.winding else panic("a sum needs every winding number")
+    spec so_far = times_pi.ratio()
     times_pi = times_pi.plus(contribution(term.pole, count).times_pi)
+    proof a_running_sum_stays_the_same(
+      so_far,
+      total_of(terms[..i]),
+      share_of(term.pole, count),
+      times_pi.ratio(),
+    )
   }
 
   Value { times_pi }

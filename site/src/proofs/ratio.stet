@@ -59,3 +59,11 @@ pub proof fn same_terms_have_the_same_sum(a: Ratio, b: Ratio, c: Ratio, d: Ratio
   prove a.bottom.times(c.bottom) == c.bottom.times(a.bottom)
   prove b.bottom.times(d.bottom) == d.bottom.times(b.bottom)
 }
+
+pub proof fn a_running_sum_stays_the_same(so_far: Ratio, model: Ratio, term: Ratio, next: Ratio) {
+  require so_far.is_same(model) and term.is_number() and next.is_same(so_far.plus(term))
+  claim next.is_same(model.plus(term))
+
+  same_terms_have_the_same_sum(so_far, term, model, term)
+  sameness_carries_over(next, so_far.plus(term), model.plus(term))
+}
