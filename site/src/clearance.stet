@@ -64,6 +64,13 @@ pub proof fn no_false_alarm(from: Point, to: Point, pole: Point) {
   }
 }
 
+pub proof fn direction_makes_no_difference(path: [Point], pole: Point) {
+  claim grazes(path.reversed(), pole) == grazes(path, pole)
+
+  a_reversed_path_grazes_too(path, pole)
+  a_reversed_path_grazes_too(path.reversed(), pole)
+}
+
 pub spec fn nearest_share(from: Point, to: Point, pole: Point) -> Share {
   along = progress(from, to, pole)
   if along <= 0 { return Share { part: 0, whole: 1 } }

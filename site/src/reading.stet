@@ -1,14 +1,14 @@
 // All that the page reports about one function and one path.
 import math { pi }
 
-import ./clearance { grazes }
+import ./clearance { direction_makes_no_difference, grazes }
 import ./complex { Complex }
 import ./contour { Contour }
 import ./exact { Fraction, Gaussian }
 import ./grid { Point }
 import ./marks { names_at, net_order }
 import ./quadrature { Integral, integrate }
-import ./ratio { Ratio, Whole, a_running_sum_stays_the_same }
+import ./ratio { Ratio, Whole, a_running_sum_stays_the_same, sameness_carries_over }
 import ./rational { Pole, Rational }
 import ./winding { reversing_negates, turns, winding_number }
 
@@ -78,6 +78,7 @@ pub fn Reading.new(function: Rational, path: [Point]) -> Reading {
   }
 
   // The value is withheld for no other reason, and no other pole is blamed.
+  claim (result.value() is none) == any pole in function.poles { grazes(path, pole.at) }
   claim if result.outcome is :withheld(names) {
     not names.is_empty() and every name in names {
       any pole in function.poles { pole.name == name and grazes(path, pole.at) }
@@ -126,4 +127,66 @@ pub proof fn reversing_the_contour_negates_every_winding(curve: Contour, pole: P
   claim turns(curve.reversed().path(), pole) == -turns(curve.path(), pole)
 
   reversing_negates(curve.path(), pole)
+}
+
+pub proof fn reversing_the_contour_negates_the_reading(function: Rational, curve: Contour) {
+  spec forward = Reading(function, curve.path())
+  spec backward = Reading(function, curve.reversed().path())
+
+  // The same poles are too close, and each of the others has the opposite winding number.
+  claim every i, term in forward.terms {
+    if term.winding is some(count) {
+      backward.terms[i].winding == -count
+    } else {
+      backward.terms[i].winding is none
+    }
+  }
+
+  claim (backward.value() is none) == (forward.value() is none)
+  claim if forward.value() is some(there) and backward.value() is some(back) {
+    back.ratio().is_same(there.ratio().negated())
+  }
+
+  path = curve.path()
+  prove every pole in function.poles {
+    grazes(path.reversed(), pole.at) == grazes(path, pole.at)
+      and turns(path.reversed(), pole.at) == -turns(path, pole.at)
+  } by {
+    direction_makes_no_difference(path, pole.at)
+    reversing_negates(path, pole.at)
+  }
+
+  reversing_negates_the_sum(function.poles, path)
+  if forward.value() is some(there) and backward.value() is some(back) {
+    sameness_carries_over(
+      back.ratio(),
+      residue_sum(function.poles, path).negated(),
+      there.ratio().negated(),
+    )
+  }
+}
+
+// However the path is bent, the value stays put until it winds differently around some pole.
+pub proof fn bending_the_path_keeps_the_value(function: Rational, path: [Point], bent: [Point]) {
+  require every pole in function.poles { turns(bent, pole.at) == turns(path, pole.at) }
+  claim if Reading(function, path).value() is some(before)
+      and Reading(function, bent).value() is some(after) {
+    after.ratio().is_same(before.ratio())
+  }
+
+  same_windings_give_the_same_sum(function.poles, path, bent)
+  if Reading(function, path).value() is some(before)
+      and Reading(function, bent).value() is some(after) {
+    sameness_carries_over(after.ratio(), residue_sum(function.poles, path), before.ratio())
+  }
+}
+
+pub proof fn a_path_around_no_pole_gives_zero(function: Rational, path: [Point]) {
+  require every pole in function.poles { turns(path, pole.at) == 0 and not grazes(path, pole.at) }
+  claim Reading(function, path).value() is some(value) and value.times_pi.is_zero()
+
+  no_windings_give_zero(function.poles, path)
+  if Reading(function, path).value() is some(value) {
+    sameness_carries_over(value.ratio(), residue_sum(function.poles, path), Ratio.zero())
+  }
 }

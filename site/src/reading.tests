@@ -36,6 +36,17 @@ test "reversing the contour negates each winding number" (samples: List<Sample>,
     == read_on(placed, curve).terms.map(term => term.winding.map(count => -count))
 }
 
+test "reversing the contour negates both values" (samples: List<Sample>, outline: Outline) {
+  (placed, curve) = (marks_of(samples, 0.7), contour_of(outline))
+  match (read_on(placed, curve).outcome, read_on(placed, curve.reversed()).outcome) {
+    (:found(there, sampled_there), :found(back, sampled_back)) => {
+      expect there.times_pi.plus(back.times_pi).is_zero()
+      expect (sampled_there.value + sampled_back.value).abs() <= sampled_there.uncertainty()
+    }
+    (there, back) => expect there == back
+  }
+}
+
 test "the largest residues that the board allows can still be shown" {
   poles =
     List.filled_by(8, i => pole(i, 3.9 - F64(i % 3) * 0.001, 2.9 - F64(i / 3) * 0.001, order: 3))
