@@ -1,9 +1,12 @@
 // The log of the integral's jumps, and of what caused each one.
 import ./grid { Point }
 import ./marks { Mark, Name, Order, power_at }
+import ./ratio { Ratio }
 import ./rational { Pole, Rational }
-import ./reading { Value, contribution }
+import ./reading { Value, contribution, residue_sum, share_of }
 import ./winding { turns, winding_number }
+
+part proofs/jumps
 
 pub const most_kept = 100
 
@@ -16,6 +19,11 @@ pub type Cause =
   | reordered(Name, Order)
 
 pub data Jump { causes: List<Cause>, change: Value }
+
+pub spec fn total_change(jumps: [Jump]) -> Ratio {
+  last = jumps.last() else return Ratio.zero()
+  total_change(jumps[..jumps.size - 1]).plus(last.change.ratio())
+}
 
 // A moment at which the integral had a value.
 pub data Snapshot { function: Rational, path: List<Point>, value: Value }
@@ -60,17 +68,22 @@ fn jumps_between(before: Snapshot, after: Snapshot) -> List<Jump> {
   [Jump { causes, change }]
 }
 
-// The jumps when just the path has moved, however far it has gone in one step.
-pub fn crossings(poles: [Pole], before: [Point], after: [Point]) -> List<Jump> {
-  // Each pole whose winding number has changed gets one entry, and no other pole gets any.
-  spec crossed = poles.filter(pole => turns(before, pole.at) != turns(after, pole.at))
-  claim result.size == crossed.size
-  claim every i, pole in crossed {
-    result[i].causes is [:wound(name, from, to)]
+// Each pole whose winding number has changed gets one entry, and no other pole gets any. Its size
+// is 2πi times the change in winding number times the residue.
+pub spec fn are_crossings(jumps: [Jump], poles: [Pole], before: [Point], after: [Point]) -> Bool {
+  crossed = poles.filter(pole => turns(before, pole.at) != turns(after, pole.at))
+  jumps.size == crossed.size and every i, pole in crossed {
+    jumps[i].causes is [:wound(name, from, to)]
       and name == pole.name
       and from == turns(before, pole.at)
       and to == turns(after, pole.at)
+      and jumps[i].change.ratio() == share_of(pole, to - from)
   }
+}
+
+// The jumps when just the path has moved, however far it has gone in one step.
+fn crossings(poles: [Pole], before: [Point], after: [Point]) -> List<Jump> {
+  claim are_crossings(result, poles, before, after)
 
   var found = List<Jump>()
   for pole in poles {
@@ -83,6 +96,30 @@ pub fn crossings(poles: [Pole], before: [Point], after: [Point]) -> List<Jump> {
   }
 
   found
+}
+
+// No part of a change in value goes unexplained, and none is counted twice.
+pub proof fn crossings_add_up(jumps: [Jump], poles: [Pole], before: [Point], after: [Point]) {
+  require are_crossings(jumps, poles, before, after)
+  claim total_change(jumps).is_same(residue_sum(poles, after).minus(residue_sum(poles, before)))
+  decreases poles.size
+
+  if poles.last() is some(last) {
+    others = poles[..poles.size - 1]
+    (from, to) = (turns(before, last.at), turns(after, last.at))
+    earlier = if from == to { jumps } else { jumps[..jumps.size - 1] }
+    prove poles == others + [last]
+    the_last_pole_has_the_last_jump(jumps, others, last, before, after)
+    crossings_add_up(earlier, others, before, after)
+    one_more_pole(
+      total_change(earlier),
+      residue_sum(others, before),
+      residue_sum(others, after),
+      last,
+      from,
+      to,
+    )
+  }
 }
 
 // Sliding a mark about changes the value smoothly, so by itself that's not a cause.

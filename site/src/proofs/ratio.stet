@@ -67,3 +67,37 @@ pub proof fn a_running_sum_stays_the_same(so_far: Ratio, model: Ratio, term: Rat
   same_terms_have_the_same_sum(so_far, term, model, term)
   sameness_carries_over(next, so_far.plus(term), model.plus(term))
 }
+
+proof fn terms_regroup(a: Ratio, b: Ratio, c: Ratio) {
+  claim a.plus(b).plus(c) == a.plus(b.plus(c))
+}
+
+proof fn terms_swap(a: Ratio, b: Ratio) { claim a.plus(b) == b.plus(a) }
+
+proof fn negating_a_sum_negates_its_terms(a: Ratio, b: Ratio) {
+  claim a.plus(b).negated() == a.negated().plus(b.negated())
+}
+
+proof fn middle_terms_swap(a: Ratio, b: Ratio, c: Ratio, d: Ratio) {
+  claim a.plus(b).plus(c.plus(d)) == a.plus(c).plus(b.plus(d))
+
+  terms_regroup(a, b, c.plus(d))
+  terms_regroup(b, c, d)
+  terms_swap(b, c)
+  terms_regroup(c, b, d)
+  terms_regroup(a, c, b.plus(d))
+}
+
+pub proof fn differences_add_up(a: Ratio, b: Ratio, c: Ratio, d: Ratio) {
+  claim a.minus(b).plus(c.minus(d)) == a.plus(c).minus(b.plus(d))
+
+  middle_terms_swap(a, b.negated(), c, d.negated())
+  negating_a_sum_negates_its_terms(b, d)
+}
+
+pub proof fn adding_zero_changes_nothing(a: Ratio, zero: Ratio) {
+  require a.is_number() and zero.is_number() and zero.top.is_zero()
+  claim a.is_same(a.plus(zero))
+
+  product_is_not_zero(a.bottom, zero.bottom)
+}

@@ -1,0 +1,46 @@
+part of jumps
+
+proof fn shares_subtract(pole: Pole, from: Int, to: Int) {
+  claim share_of(pole, to - from).is_same(share_of(pole, to).minus(share_of(pole, from)))
+
+  ratio.product_is_not_zero(pole.residue.ratio().bottom, pole.residue.ratio().bottom)
+}
+
+// If `change` takes one sum to another, it still does once all three have a pole's share.
+proof fn one_more_pole(change: Ratio, before: Ratio, after: Ratio, pole: Pole, from: Int, to: Int) {
+  spec difference = after.plus(share_of(pole, to)).minus(before.plus(share_of(pole, from)))
+
+  require change.is_same(after.minus(before))
+
+  claim change.plus(share_of(pole, to - from)).is_same(difference)
+  claim if from == to { change.is_same(difference) }
+
+  (gained, lost, net) = (share_of(pole, to), share_of(pole, from), share_of(pole, to - from))
+  shares_subtract(pole, from, to)
+  ratio.same_terms_have_the_same_sum(change, net, after.minus(before), gained.minus(lost))
+  ratio.differences_add_up(after, before, gained, lost)
+  if from == to {
+    ratio.adding_zero_changes_nothing(change, net)
+    ratio.sameness_carries_over(change, change.plus(net), difference)
+  }
+}
+
+proof fn the_last_pole_has_the_last_jump(
+  jumps: [Jump],
+  others: [Pole],
+  last: Pole,
+  before: [Point],
+  after: [Point],
+) {
+  spec gained = turns(after, last.at) - turns(before, last.at)
+
+  require are_crossings(jumps, others + [last], before, after)
+
+  claim if gained == 0 {
+    are_crossings(jumps, others, before, after)
+  } else {
+    not jumps.is_empty()
+      and are_crossings(jumps[..jumps.size - 1], others, before, after)
+      and total_change(jumps) == total_change(jumps[..jumps.size - 1]).plus(share_of(last, gained))
+  }
+}
