@@ -1,6 +1,6 @@
 // The log of the integral's jumps, and of what caused each one.
 import ./grid { Point }
-import ./marks { Mark, Name, Order, power_at }
+import ./marks { Mark, Name, Order, net_order, power_at }
 import ./ratio { Ratio }
 import ./rational { Pole, Rational }
 import ./reading { Value, contribution, residue_sum, share_of }
@@ -122,14 +122,60 @@ pub proof fn crossings_add_up(jumps: [Jump], poles: [Pole], before: [Point], aft
   }
 }
 
+// A pole that's been placed blows up unless the zeros there cancel it.
+spec fn Snapshot.blows_up(self, mark: Mark) -> Bool {
+  mark.name.kind == :pole and net_order(@function.marks, mark.at) < 0
+}
+
+// Says whether `cause` happened to a mark that's there afterward.
+spec fn befell(cause: Cause, mark: Mark, before: Snapshot, after: Snapshot) -> Bool {
+  earlier = before.mark_named(mark.name) else return cause == :added(mark.name)
+  (blew_up, blows_up) = (before.blows_up(earlier), after.blows_up(mark))
+  match cause {
+    :wound(pole, from, to) => pole == mark.name.short()
+      and blew_up
+      and blows_up
+      and from == turns(before.path, earlier.at)
+      and to == turns(after.path, mark.at)
+      and from != to
+    :cancelled(name) => name == mark.name and blew_up and not blows_up
+    :uncovered(name) => name == mark.name and blows_up and not blew_up
+    :reordered(name, order) => name == mark.name and order == mark.order and order != earlier.order
+    :added(_) | :removed(_) => false
+  }
+}
+
 // Sliding a mark about changes the value smoothly, so by itself that's not a cause.
+pub spec fn happened(cause: Cause, before: Snapshot, after: Snapshot) -> Bool {
+  if cause is :removed(name) {
+    before.mark_named(name) is not none and after.mark_named(name) is none
+  } else {
+    any mark in after.function.marks { befell(cause, mark, before, after) }
+  }
+}
+
 fn causes_between(before: Snapshot, after: Snapshot) -> List<Cause> {
+  claim every cause: Cause { result.has(cause) == happened(cause, before, after) }
+
   var causes = List<Cause>()
-  for mark in before.function.marks {
+  for i, mark in before.function.marks {
+    invariant every cause: Cause {
+      causes.has(cause) == any seen in before.function.marks[..i] {
+        cause == :removed(seen.name) and after.mark_named(seen.name) is none
+      }
+    }
+
     if after.mark_named(mark.name) is none { causes.push(:removed(mark.name)) }
   }
 
-  for mark in after.function.marks {
+  spec removals = causes
+  for i, mark in after.function.marks {
+    invariant every cause: Cause {
+      causes.has(cause)
+        == (removals.has(cause)
+          or any seen in after.function.marks[..i] { befell(cause, seen, before, after) })
+    }
+
     earlier = before.mark_named(mark.name) else {
       causes.push(:added(mark.name))
       continue
@@ -148,11 +194,19 @@ fn causes_between(before: Snapshot, after: Snapshot) -> List<Cause> {
 }
 
 fn Snapshot.mark_named(self, name: Name) -> Mark? {
+  claim if result is some(found) {
+    found.name == name and @function.marks.has(found)
+  } else {
+    every mark in @function.marks { mark.name != name }
+  }
+
   @function.marks.first_where(mark => mark.name == name)
 }
 
 // This is none for a zero, and for a pole that's been cancelled.
 fn Snapshot.winding_around(self, mark: Mark) -> Int? {
+  claim if @blows_up(mark) { result == turns(@path, mark.at) } else { result is none }
+
   if mark.name.kind == :zero or power_at(@function.marks, mark.at) >= 0 { return none }
   winding_number(@path, mark.at)
 }
