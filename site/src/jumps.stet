@@ -34,12 +34,26 @@ pub type JumpLog {
   pub readonly count: Int = 0,
 
   // Nothing is recorded while the value is withheld, so this bridges the gap.
-  latest: Snapshot? = none,
+  pub readonly latest: Snapshot? = none,
 }
+  claim @jumps.size == min(@count, most_kept)
 
 pub fn JumpLog.new() -> JumpLog { JumpLog {} }
 
+// Says that this is the `earlier` log, brought up to `now`. It has gained the jumps since the last
+// value, and has lost none but the oldest.
+pub spec fn JumpLog.continues(self, earlier: JumpLog, now: Snapshot) -> Bool {
+  before = earlier.latest else return identical(self, JumpLog { ..earlier, latest: now })
+  found = jumps_between(before, now)
+  all = earlier.jumps + found
+  identical(@latest, some(now))
+    and @count == earlier.count + found.size
+    and @jumps == all[all.size - min(all.size, most_kept)..]
+}
+
 pub fn JumpLog.record(edit self, now: Snapshot) {
+  claim @continues(old self, now)
+
   if @latest is some(before) {
     found = jumps_between(before, now)
     @count += found.size
@@ -51,11 +65,35 @@ pub fn JumpLog.record(edit self, now: Snapshot) {
 }
 
 pub fn JumpLog.clear(edit self) {
+  // The next jump is still measured from the last value.
+  claim @jumps.is_empty() and identical(@latest, old @latest)
+
   @jumps.clear()
   @count = 0
 }
 
 fn jumps_between(before: Snapshot, after: Snapshot) -> List<Jump> {
+  spec is_same_function = before.function.marks == after.function.marks
+  spec difference = after.value.ratio().minus(before.value.ratio())
+  claim if is_same_function {
+    are_crossings(result, after.function.poles, before.path, after.path)
+  }
+
+  // A new function gets one entry if a pole has crossed the path, or if something else has happened
+  // and the value has changed. That entry has every cause, and the whole change.
+  spec is_due = any cause: Cause {
+    happened(cause, before, after) and (cause is :wound(_, _, _) or not difference.top.is_zero())
+  }
+
+  claim if not is_same_function {
+    result.size == if is_due { 1 } else { 0 }
+  }
+
+  claim if not is_same_function and result is [jump] {
+    jump.change.ratio().is_same(difference)
+      and every cause: Cause { jump.causes.has(cause) == happened(cause, before, after) }
+  }
+
   if before.function.marks == after.function.marks {
     return crossings(after.function.poles, before.path, after.path)
   }
@@ -64,6 +102,8 @@ fn jumps_between(before: Snapshot, after: Snapshot) -> List<Jump> {
   causes = causes_between(before, after)
   if causes.is_empty() { return [] }
   change = after.value.minus(before.value)
+  proof ratio.only_zero_is_the_same_as_zero(change.ratio(), difference)
+  prove happened(causes[0], before, after)
   if change.times_pi.is_zero() and not causes.any(cause => cause is :wound(_, _, _)) { return [] }
   [Jump { causes, change }]
 }

@@ -55,6 +55,14 @@ test "passing a cancelled pole is no jump" {
   expect log_of([(cancelled, circle(0, 0, 1)), (cancelled, circle(2, 0, 1))]).count == 0
 }
 
+test "a change to the function that leaves the value alone is logged only if a pole crossed" {
+  (ring, double) = (circle(0, 0, 1), pole(0, 2, 0, order: 2))
+  functions: List<List<Mark>> = [[], [double], [pole(0, 0, 0, order: 2)], []]
+  jumps = log_of(functions.map(placed => (placed, ring))).jumps
+  expect jumps.map(jump => jump.causes) == [[:wound("A", 0, 1)]]
+  expect jumps[0].change.times_pi.is_zero()
+}
+
 test "a long log forgets its oldest jumps, and goes on counting" {
   log = log_of(List.filled_by(104, i => (pair, circle(F64(i % 2) * 2.0, 1, 0.5))))
   expect log.count == 103 and log.jumps.size == 100

@@ -101,3 +101,11 @@ pub proof fn adding_zero_changes_nothing(a: Ratio, zero: Ratio) {
 
   product_is_not_zero(a.bottom, zero.bottom)
 }
+
+pub proof fn only_zero_is_the_same_as_zero(a: Ratio, b: Ratio) {
+  require a.is_same(b)
+  claim a.top.is_zero() == b.top.is_zero()
+
+  if not a.top.is_zero() { product_is_not_zero(a.top, b.bottom) }
+  if not b.top.is_zero() { product_is_not_zero(b.top, a.bottom) }
+}
