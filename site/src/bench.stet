@@ -3,16 +3,13 @@ import router
 import extra/undo { History }
 
 import ./experiments
-import ./jumps { JumpLog, Snapshot }
 import ./link
-import ./rational { Rational }
-import ./reading { Reading }
 import ./scene { Piece, Scene }
 import ./tape { Tape }
+import ./worksheet { Worksheet }
 
-pub var scene = link.decode(router.fragment()) else experiments.starting_scene(:jump)
+var sheet = Worksheet(link.decode(router.fragment()) else experiments.starting_scene(:jump))
 pub var selected: Piece? = none
-pub var log = JumpLog()
 pub var recent = Tape()
 
 // During a drag, this is the scene as it was before.
@@ -23,16 +20,17 @@ pub live is_held = @before_drag is not none
 pub live can_undo = @history.can_undo()
 pub live can_redo = @history.can_redo()
 
-// These two stand between, so that moving the path doesn't work out the residues again.
-live placed = @scene.marks
-live curve = @scene.contour
+pub live scene = @sheet.scene
+pub live function = @sheet.function
+pub live path = @sheet.path
+pub live reading = @sheet.reading
 
-pub live function = Rational(@placed)
-pub live path = @curve.path()
-pub live reading = Reading(@function, @path)
+// The log notes every move. These change only at a jump, which saves drawing its rows again.
+pub live jumps = @sheet.log.jumps
+pub live jump_count = @sheet.log.count
 
 pub fn select(piece: Piece?) { @selected = piece }
-pub fn clear_log() { @log.clear() }
+pub fn clear_log() { @sheet.clear_log() }
 
 // Makes a change, as one step that can be undone. This and the next two are refused during a drag,
 // since its next move would overwrite them.
@@ -56,9 +54,8 @@ pub fn go_forward() {
 pub fn open(next: Scene) {
   if @is_held { return }
   @selected = none
-  commit(next)
-  forget_past()
-  take_note()
+  if next != @scene { @history.record(@scene) }
+  start_afresh(next)
 }
 
 // A drag holds the scene, shows a preview at each move, and then keeps or drops the last of them.
@@ -81,22 +78,18 @@ fn restore(other: Scene) {
   show(other)
 }
 
-// Every change to the scene comes through here, so no jump goes unlogged.
 fn show(next: Scene) {
-  if next.experiment != @scene.experiment { forget_past() }
-  @scene = next
-  take_note()
+  if next.experiment != @scene.experiment { return start_afresh(next) }
+  @sheet.show(next)
+  chart_value()
 }
 
-fn forget_past() {
-  @log = JumpLog()
+fn start_afresh(next: Scene) {
+  @sheet = Worksheet(next)
   @recent = Tape()
+  chart_value()
 }
 
-fn take_note() {
-  @recent.record(@reading.value()?.rounded())
-  value = @reading.value() else return
-  @log.record(Snapshot { function: @function, path: @path, value })
-}
+fn chart_value() { @recent.record(@reading.value()?.rounded()) }
 
-task note_first_scene { take_note() }
+task chart_first_scene { chart_value() }

@@ -5,17 +5,17 @@ pub view JumpList() {
   <section class="panel jumps" aria-labelledby="jumps-title">
     <header>
       <h2 id="jumps-title">"Jump log"</h2>
-      <button class="ghost small" disabled={bench.log.count == 0} on.click={bench.clear_log()}>
+      <button class="ghost small" disabled={bench.jump_count == 0} on.click={bench.clear_log()}>
         "Clear"
       </button>
     </header>
     <div class="entries" role="log" tabindex="0" aria-labelledby="jumps-title">
-      if bench.log.count == 0 {
+      if bench.jump_count == 0 {
         <p class="muted">"No jumps yet. Pull the path across a pole."</p>
       }
       <ol>
-        for age, jump in bench.log.jumps.reversed() key bench.log.count - age {
-          <li value={bench.log.count - age}>
+        for age, jump in bench.jumps.reversed() key bench.jump_count - age {
+          <li value={bench.jump_count - age}>
             <div>{wording.causes(jump)}</div>
             <div class="effect">{wording.effect(jump)}</div>
           </li>
