@@ -26,7 +26,20 @@ pub spec fn total_change(jumps: [Jump]) -> Ratio {
 }
 
 // A moment at which the integral had a value.
-pub data Snapshot { function: Rational, path: List<Point>, value: Value }
+pub type Snapshot {
+  pub readonly function: Rational,
+  pub readonly path: List<Point>,
+  pub readonly value: Value,
+}
+  claim identical(@function, Rational(@function.marks))
+  claim @value.ratio().is_same(residue_sum(@function.poles, @path))
+
+pub fn Snapshot.new(function: Rational, path: [Point], value: Value) -> Snapshot {
+  proved require identical(function, Rational(function.marks))
+  proved require value.ratio().is_same(residue_sum(function.poles, path))
+
+  Snapshot { function, path, value }
+}
 
 pub type JumpLog {
   // The newest is last. `count` includes those that are no longer kept.
@@ -53,6 +66,11 @@ pub spec fn JumpLog.continues(self, earlier: JumpLog, now: Snapshot) -> Bool {
 
 pub fn JumpLog.record(edit self, now: Snapshot) {
   claim @continues(old self, now)
+
+  // Moving the path never changes the value without a word in the log.
+  claim if old @latest is some(before) and before.function.marks == now.function.marks {
+    @count > old @count or now.value.ratio().is_same(before.value.ratio())
+  }
 
   if @latest is some(before) {
     found = jumps_between(before, now)
@@ -94,8 +112,13 @@ fn jumps_between(before: Snapshot, after: Snapshot) -> List<Jump> {
       and every cause: Cause { jump.causes.has(cause) == happened(cause, before, after) }
   }
 
+  // Unless a mark has changed and nothing is logged, the jumps add up to the change in value.
+  claim if is_same_function or not result.is_empty() { total_change(result).is_same(difference) }
+
   if before.function.marks == after.function.marks {
-    return crossings(after.function.poles, before.path, after.path)
+    found = crossings(after.function.poles, before.path, after.path)
+    proof crossings_explain_the_change(found, before, after)
+    return found
   }
 
   // A new function has new residues at every pole, so its jump can't be shared out among them.
@@ -136,30 +159,6 @@ fn crossings(poles: [Pole], before: [Point], after: [Point]) -> List<Jump> {
   }
 
   found
-}
-
-// No part of a change in value goes unexplained, and none is counted twice.
-pub proof fn crossings_add_up(jumps: [Jump], poles: [Pole], before: [Point], after: [Point]) {
-  require are_crossings(jumps, poles, before, after)
-  claim total_change(jumps).is_same(residue_sum(poles, after).minus(residue_sum(poles, before)))
-  decreases poles.size
-
-  if poles.last() is some(last) {
-    others = poles[..poles.size - 1]
-    (from, to) = (turns(before, last.at), turns(after, last.at))
-    earlier = if from == to { jumps } else { jumps[..jumps.size - 1] }
-    prove poles == others + [last]
-    the_last_pole_has_the_last_jump(jumps, others, last, before, after)
-    crossings_add_up(earlier, others, before, after)
-    one_more_pole(
-      total_change(earlier),
-      residue_sum(others, before),
-      residue_sum(others, after),
-      last,
-      from,
-      to,
-    )
-  }
 }
 
 // A pole that's been placed blows up unless the zeros there cancel it.

@@ -13,19 +13,22 @@ pub type Worksheet {
   pub readonly reading: Reading,
   pub readonly log: JumpLog,
 }
-  claim identical(@function, Rational(@scene.marks))
+  claim @function.marks == @scene.marks and identical(@function, Rational(@function.marks))
   claim @path == @scene.contour.path()
   claim identical(@reading, Reading(@function, @path))
   // The log is never behind the value that's shown.
   claim if @reading.value() is some(value) {
-    identical(@log.latest, some(Snapshot { function: @function, path: @path, value }))
+    @log.latest is some(now)
+      and identical(now.function, @function)
+      and now.path == @path
+      and now.value == value
   }
 
 // Says that the log is the `earlier` one brought up to this scene, or is untouched if the value is
 // withheld.
 pub spec fn Worksheet.has_logged_since(self, earlier: JumpLog) -> Bool {
-  value = @reading.value() else return identical(@log, earlier)
-  @log.continues(earlier, Snapshot { function: @function, path: @path, value })
+  if @reading.value() is none { return identical(@log, earlier) }
+  @log.latest is some(now) and @log.continues(earlier, now)
 }
 
 pub fn Worksheet.new(scene: Scene) -> Worksheet {
@@ -34,7 +37,7 @@ pub fn Worksheet.new(scene: Scene) -> Worksheet {
   (function, path) = (Rational(scene.marks), scene.contour.path())
   reading = Reading(function, path)
   var log = JumpLog()
-  take_note(edit log, function, path, reading)
+  if reading.value() is some(value) { log.record(Snapshot(function, path, value)) }
   Worksheet { scene, function, path, reading, log }
 }
 
@@ -46,15 +49,11 @@ pub fn Worksheet.show(edit self, next: Scene) {
   if next.contour != @scene.contour { @path = next.contour.path() }
   @scene = next
   @reading = Reading(@function, @path)
-  take_note(edit @log, @function, @path, @reading)
+  if @reading.value() is some(value) { @log.record(Snapshot(@function, @path, value)) }
 }
 
 pub fn Worksheet.clear_log(edit self) {
   claim @scene == old @scene and @log.jumps.is_empty() and identical(@log.latest, old @log.latest)
 
   @log.clear()
-}
-
-fn take_note(edit log: JumpLog, function: Rational, path: [Point], reading: Reading) {
-  if reading.value() is some(value) { log.record(Snapshot { function, path, value }) }
 }

@@ -44,3 +44,42 @@ proof fn the_last_pole_has_the_last_jump(
       and total_change(jumps) == total_change(jumps[..jumps.size - 1]).plus(share_of(last, gained))
   }
 }
+
+proof fn crossings_add_up(jumps: [Jump], poles: [Pole], before: [Point], after: [Point]) {
+  require are_crossings(jumps, poles, before, after)
+  claim total_change(jumps).is_same(residue_sum(poles, after).minus(residue_sum(poles, before)))
+  decreases poles.size
+
+  if poles.last() is some(last) {
+    others = poles[..poles.size - 1]
+    (from, to) = (turns(before, last.at), turns(after, last.at))
+    earlier = if from == to { jumps } else { jumps[..jumps.size - 1] }
+    prove poles == others + [last]
+    the_last_pole_has_the_last_jump(jumps, others, last, before, after)
+    crossings_add_up(earlier, others, before, after)
+    one_more_pole(
+      total_change(earlier),
+      residue_sum(others, before),
+      residue_sum(others, after),
+      last,
+      from,
+      to,
+    )
+  }
+}
+
+proof fn crossings_explain_the_change(jumps: [Jump], before: Snapshot, after: Snapshot) {
+  spec poles = after.function.poles
+
+  require before.function.marks == after.function.marks
+  require are_crossings(jumps, poles, before.path, after.path)
+
+  claim total_change(jumps).is_same(after.value.ratio().minus(before.value.ratio()))
+
+  (from, to) = (residue_sum(poles, before.path), residue_sum(poles, after.path))
+  (was, now) = (before.value.ratio(), after.value.ratio())
+  prove before.function.poles == poles
+  crossings_add_up(jumps, poles, before.path, after.path)
+  ratio.same_terms_have_the_same_sum(to, from.negated(), now, was.negated())
+  ratio.sameness_carries_over(total_change(jumps), to.minus(from), now.minus(was))
+}
