@@ -5,6 +5,7 @@ import router
 import widgets/toasts
 
 import ./bench
+import ./experiments
 import ./link
 
 // Browsers limit how often the address may change, so it waits for the scene to be still.
@@ -15,8 +16,9 @@ live wanted = link.encode(bench.scene)
 // The last fragment that this page wrote or opened, so that it's not mistaken for a new link.
 var known = ""
 
+// The end of a drag counts as a change, since only then is there something to undo.
 task write_address {
-  restart on @wanted
+  restart on @wanted, bench.is_held
 
   await sleep(settling_time)
 
@@ -30,9 +32,11 @@ task read_address {
   restart on router.fragment()
 
   text = router.fragment()
-  if text.is_empty() or text == @known { return }
+  if text == @known { return }
   @known = text
-  if link.decode(text) is some(linked) {
+  if text.is_empty() {
+    bench.open(experiments.starting_scene(:jump))
+  } else if link.decode(text) is some(linked) {
     bench.open(linked)
   } else {
     toasts.show("That link is damaged, so it couldn’t be opened.", kind: :warning)

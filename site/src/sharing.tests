@@ -1,6 +1,6 @@
 import test_tabs { css, open_tab, wait }
 
-import ./steps { first_value, logged, shown_value, windings }
+import ./steps { first_value, logged, move_to, press_at, shown_value, windings }
 
 with test_tabs
 
@@ -36,4 +36,39 @@ test "a link can be pasted over an open page, and undone" {
 test "a damaged link is explained" {
   tab = open_tab("/#p.0.0")
   expect shown_value(tab) == first_value and tab.has_text(css(".toast"), "damaged")
+}
+
+test "a first drag outlasts a reload, though the hand rested before letting go" {
+  tab = open_tab("/")
+  press_at(tab, 0.6, 0.2)
+  move_to(tab, 1.8, 1.2)
+  wait(300ms)
+  tab.pointer_up()
+  wait(300ms)
+  tab.reload()
+  expect shown_value(tab) == "= 2π"
+}
+
+test "a link that comes during a drag doesn't stay in the address" {
+  tab = open_tab("/")
+  press_at(tab, 0.6, 0.2)
+  move_to(tab, 1.8, 1.2)
+  wait(300ms)
+  tab.visit("/#p.0.0.0.1_s.900.0_s.0.900_s.-900.0_twice")
+  tab.pointer_up()
+  wait(300ms)
+  expect shown_value(tab) == "= 2π"
+  tab.reload()
+  expect shown_value(tab) == "= 2π"
+}
+
+test "going back from a link to the plain address brings back the first scene" {
+  tab = open_tab("/")
+  tab.visit("/#p.0.0.0.1_s.900.0_s.0.900_s.-900.0_twice")
+  wait(300ms)
+  tab.back()
+  wait(300ms)
+  expect shown_value(tab) == first_value
+  tab.forward()
+  expect shown_value(tab) == "= 2πi"
 }
