@@ -8,6 +8,8 @@ test "the plane shows each mark in its place, with y pointing up" {
   tab = open_tab("/")
   expect tab.texts(css(".halo")) == ["A ↺ +1", "B", "C"]
   expect tab.attribute(css(".marker.zero"), "transform") == "translate(-300 -100)"
+  expect tab.attribute(css(".halo", text: "B"), "transform") == "translate(100 -100)"
+  expect tab.attribute("Handle 1", "transform") == "translate(60 -20)"
   expect (tab.attribute(css(".curve .line"), "points") else "").starts_with("60,-20 ")
 }
 

@@ -18,6 +18,11 @@ test "a mark lands on a round number, or on a mark that's near, and never off th
   expect grip_at(2, 2).pulled(point(15, -15)).marks[1].at == point(3.9, -2.9)
 }
 
+test "a mark is drawn to another that's within 0.14, and no further" {
+  expect landing(point(1.14, 0), [pole(0, 1, 0)]) == point(1, 0)
+  expect landing(point(1.141, 0), [pole(0, 1, 0)]) == point(1.15, 0)
+}
+
 test "of two marks at one place, a press takes the selected one" {
   stacked = Scene { ..start, marks: [pole(0, 0, 0), zero(0, 0, 0)] }
   for mark in stacked.marks {

@@ -13,6 +13,12 @@ test "typing a pole onto a zero cancels it" {
   expect tab.is_visible("B cancelled")
 }
 
+test "a typed place is rounded to the nearest 0.001" {
+  expect parse_steps("0.1236", board_x) == 124 and parse_steps("0.1234", board_x) == 123
+  expect parse_steps("-0.1236", board_x) == -124
+  expect parse_steps("3.9004", board_x) == 3900 and parse_steps("3.9006", board_x) is none
+}
+
 test "a place that isn't on the board is refused, with a reason" {
   tab = open_tab("/")
   tab.focus(role(:button, "Pole A"))
@@ -67,6 +73,16 @@ test "the arrow keys slide the path past a pole" {
   tab.press("up")
   expect windings(tab) == ["0", "0", "0"]
   expect logged(tab) == ["Pole A: winding +1 → 0. Jumped by (−2 − 4i)π/5"]
+}
+
+test "each arrow key moves a mark 0.05 in its own direction" {
+  tab = open_tab("/")
+  tab.focus(role(:button, "Pole B"))
+  moves = [("right", "1.05 1"), ("down", "1.05 0.95"), ("left", "1 0.95"), ("up", "1 1")]
+  for (key, place) in moves {
+    tab.press(key)
+    expect "{tab.value("Re")} {tab.value("Im")}" == place
+  }
 }
 
 test "the last three handles can't be removed" {

@@ -1,4 +1,4 @@
-import test_tabs { open_tab }
+import test_tabs { css, open_tab }
 
 import ./steps { drag, logged }
 
@@ -38,4 +38,15 @@ test "a pole that's moved to the other lobe in one step is logged" {
   tab.type("Experiment", "5. A figure of eight")
   drag(tab, [(-1.5, 0), (2.2, 0)])
   expect logged(tab) == ["Pole A: winding −1 → +1. Jumped by −4πi/3"]
+}
+
+test "cancelling a pole and uncovering it are logged, and numbered in that order" {
+  tab = open_tab("/")
+  drag(tab, [(-3, 1), (-1, 0), (-3, 1)])
+  expect logged(tab) == [
+    "Pole A is no longer cancelled. Jumped by (2 + 4i)π/5",
+    "Pole A was cancelled. Jumped by (−2 − 4i)π/5",
+  ]
+  expect tab.attribute(css(".jumps li:first-child"), "value") == "2"
+  expect tab.attribute(css(".jumps li:last-child"), "value") == "1"
 }

@@ -38,6 +38,13 @@ test "a zero that's dropped on a pole cancels it, until it's pulled off again" {
   expect shown_value(tab) == first_value
 }
 
+test "a zero that's dropped on a double pole leaves a simple one" {
+  tab = open_tab("/#p.0.0.0.2_z.0.2000.0.1_s.900.0_s.0.900_s.-900.0_double")
+  drag(tab, [(2, 0), (0, 0)])
+  expect tab.texts(css(".below span")) == ["z"] and shown_value(tab) == "= 2πi"
+  expect tab.count(css(".zero.cancelled")) == 1 and tab.count(css(".pole.cancelled")) == 0
+}
+
 test "a click on the curve adds one handle, however often it's repeated" {
   tab = open_tab("/")
   for _ in 0..2 { click_at(tab, -0.8, 1.6) }
