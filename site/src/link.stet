@@ -27,6 +27,13 @@ pub fn encode(shown: Scene) -> Text {
 
 // Anyone can write a link, so this gives none for any scene that the page couldn't have made.
 pub fn decode(text: Str) -> Scene? {
+  // Every mark can be reached, and a name in a warning or the log can mean only one of them.
+  claim if result is some(linked) {
+    every i, mark in linked.marks {
+      mark.at.is_on_board() and every j in 0..i { linked.marks[j].name != mark.name }
+    }
+  }
+
   (rest, some(title)) = text.cut_last('_') else return none
   var placed = List<Mark>(), handles = List<Handle>(), is_reversed = false
   for word in rest.split('_') {

@@ -19,3 +19,8 @@ test "poles at the same place merge" {
   expect factors(stacked).get(point(0, 0)) == -3
   expect names_at(stacked, point(0, 0), :pole) == "A+C"
 }
+
+test "each name has its own spelling" {
+  expect List.filled_by(8, index => Name { kind: :pole, index }.short()).join("") == "ABCDEFGH"
+  expect List.filled_by(8, index => Name { kind: :zero, index }.short()).join("") == "12345678"
+}

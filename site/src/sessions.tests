@@ -52,6 +52,7 @@ fn Session.look(edit self) {
   if now.experiment != @seen.experiment { @log = JumpLog() }
   @seen = now
 
+  expect Set.of(now.marks.map(mark => mark.name)).size == now.marks.size
   poles = now.poles()
   too_close = poles.filter(pole => pole.winding is none).map(pole => pole.name)
   expect @tab.texts(css("tbody tr > :first-child b")) == poles.map(pole => pole.name)
