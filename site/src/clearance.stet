@@ -67,6 +67,7 @@ pub proof fn no_false_alarm(from: Point, to: Point, pole: Point) {
 pub proof fn direction_makes_no_difference(path: [Point], pole: Point) {
   claim grazes(path.reversed(), pole) == grazes(path, pole)
 
+  // Each of the two is the other's reverse.
   a_reversed_path_grazes_too(path, pole)
   a_reversed_path_grazes_too(path.reversed(), pole)
 }

@@ -103,6 +103,7 @@ fn sum_of(terms: [Term]) -> Value {
 
   var times_pi = Fraction.zero()
   for i, term in terms {
+    // It's the same number as the sum on paper, though not always the same fraction.
     invariant times_pi.ratio().is_same(total_of(terms[..i]))
 
     count = term.winding else panic("a sum needs every winding number")

@@ -36,7 +36,8 @@ fn drawn_mark(tab: BrowserTab, index: Int) -> Mark {
 }
 
 fn parse_point(pair: Str, separator: u8) -> Point {
-  [some(x), some(y)] = pair.split(separator).list().map(part => part.to_float()) else panic("that's no point")
+  [some(x), some(y)] =
+    pair.split(separator).list().map(part => part.to_float()) else panic("that's no point")
   point(x / 100.0, y / -100.0)
 }
 

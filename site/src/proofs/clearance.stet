@@ -104,10 +104,6 @@ proof fn a_reversed_path_grazes_too(path: [Point], pole: Point) {
   prove every i in 0..size {
     if edge_grazes(path[i], path[(i + 1) % size], pole) { grazes(back, pole) }
   } by {
-    // Edge i of the path is edge j of its reverse.
-    j = if i == size - 1 { i } else { size - 2 - i }
-    prove back[j] == path[(i + 1) % size] and back[(j + 1) % size] == path[i]
     an_edge_grazes_either_way(path[i], path[(i + 1) % size], pole)
-    prove edge_grazes(back[j], back[(j + 1) % size], pole)
   }
 }

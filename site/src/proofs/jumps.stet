@@ -54,7 +54,6 @@ proof fn crossings_add_up(jumps: [Jump], poles: [Pole], before: [Point], after: 
     others = poles[..poles.size - 1]
     (from, to) = (turns(before, last.at), turns(after, last.at))
     earlier = if from == to { jumps } else { jumps[..jumps.size - 1] }
-    prove poles == others + [last]
     the_last_pole_has_the_last_jump(jumps, others, last, before, after)
     crossings_add_up(earlier, others, before, after)
     one_more_pole(

@@ -1,29 +1,13 @@
 part of ratio
 
-spec fn Whole.norm(self) -> Int { @re * @re + @im * @im }
-
 pub proof fn product_is_not_zero(a: Whole, b: Whole) {
   require not a.is_zero() and not b.is_zero()
   claim not a.times(b).is_zero()
-
-  prove a.times(b).norm() == a.norm() * b.norm()
-  prove a.norm() > 0 and b.norm() > 0
-
-  product_is_positive(a.norm(), b.norm())
-}
-
-proof fn product_is_positive(a: Int, b: Int) {
-  require a > 0 and b > 0
-  claim a * b > 0
 }
 
 proof fn a_common_factor_cancels(a: Whole, b: Whole, factor: Whole) {
   require a.times(factor) == b.times(factor) and not factor.is_zero()
   claim a == b
-
-  if a != b {
-    product_is_not_zero(Whole { re: a.re - b.re, im: a.im - b.im }, factor)
-  }
 }
 
 proof fn factors_swap(a: Whole, b: Whole, c: Whole) {
@@ -34,18 +18,8 @@ pub proof fn sameness_carries_over(a: Ratio, b: Ratio, c: Ratio) {
   require a.is_same(b) and b.is_same(c)
   claim a.is_same(c)
 
-  factors_swap(a.top, b.bottom, c.bottom)
   factors_swap(b.top, a.bottom, c.bottom)
-  factors_swap(c.top, a.bottom, b.bottom)
   a_common_factor_cancels(a.top.times(c.bottom), c.top.times(a.bottom), b.bottom)
-}
-
-proof fn cross_product_of_sums(a: Ratio, b: Ratio, c: Ratio, d: Ratio) {
-  claim a.plus(b).top.times(c.plus(d).bottom)
-    == a.top
-      .times(c.bottom)
-      .times(b.bottom.times(d.bottom))
-      .plus(b.top.times(d.bottom).times(a.bottom.times(c.bottom)))
 }
 
 pub proof fn same_terms_have_the_same_sum(a: Ratio, b: Ratio, c: Ratio, d: Ratio) {
@@ -53,18 +27,12 @@ pub proof fn same_terms_have_the_same_sum(a: Ratio, b: Ratio, c: Ratio, d: Ratio
   claim a.plus(b).is_same(c.plus(d))
 
   product_is_not_zero(a.bottom, b.bottom)
-  product_is_not_zero(c.bottom, d.bottom)
-  cross_product_of_sums(a, b, c, d)
-  cross_product_of_sums(c, d, a, b)
-  prove a.bottom.times(c.bottom) == c.bottom.times(a.bottom)
-  prove b.bottom.times(d.bottom) == d.bottom.times(b.bottom)
 }
 
 pub proof fn a_running_sum_stays_the_same(so_far: Ratio, model: Ratio, term: Ratio, next: Ratio) {
   require so_far.is_same(model) and term.is_number() and next.is_same(so_far.plus(term))
   claim next.is_same(model.plus(term))
 
-  same_terms_have_the_same_sum(so_far, term, model, term)
   sameness_carries_over(next, so_far.plus(term), model.plus(term))
 }
 
@@ -72,40 +40,25 @@ proof fn terms_regroup(a: Ratio, b: Ratio, c: Ratio) {
   claim a.plus(b).plus(c) == a.plus(b.plus(c))
 }
 
-proof fn terms_swap(a: Ratio, b: Ratio) { claim a.plus(b) == b.plus(a) }
-
-proof fn negating_a_sum_negates_its_terms(a: Ratio, b: Ratio) {
-  claim a.plus(b).negated() == a.negated().plus(b.negated())
-}
-
 proof fn middle_terms_swap(a: Ratio, b: Ratio, c: Ratio, d: Ratio) {
   claim a.plus(b).plus(c.plus(d)) == a.plus(c).plus(b.plus(d))
 
-  terms_regroup(a, b, c.plus(d))
   terms_regroup(b, c, d)
-  terms_swap(b, c)
   terms_regroup(c, b, d)
-  terms_regroup(a, c, b.plus(d))
 }
 
 pub proof fn differences_add_up(a: Ratio, b: Ratio, c: Ratio, d: Ratio) {
   claim a.minus(b).plus(c.minus(d)) == a.plus(c).minus(b.plus(d))
 
   middle_terms_swap(a, b.negated(), c, d.negated())
-  negating_a_sum_negates_its_terms(b, d)
 }
 
 pub proof fn adding_zero_changes_nothing(a: Ratio, zero: Ratio) {
   require a.is_number() and zero.is_number() and zero.top.is_zero()
   claim a.is_same(a.plus(zero))
-
-  product_is_not_zero(a.bottom, zero.bottom)
 }
 
 pub proof fn only_zero_is_the_same_as_zero(a: Ratio, b: Ratio) {
   require a.is_same(b)
   claim a.top.is_zero() == b.top.is_zero()
-
-  if not a.top.is_zero() { product_is_not_zero(a.top, b.bottom) }
-  if not b.top.is_zero() { product_is_not_zero(b.top, a.bottom) }
 }
