@@ -1,4 +1,4 @@
-import test_tabs { css, open_tab }
+import test_tabs { css, open_tab, role }
 
 import ./steps { drag, logged }
 
@@ -49,4 +49,23 @@ test "cancelling a pole and uncovering it are logged, and numbered in that order
   ]
   expect tab.attribute(css(".jumps li:first-child"), "value") == "2"
   expect tab.attribute(css(".jumps li:last-child"), "value") == "1"
+}
+
+// With the zero at 3 - i, the value around A and B is (-4 - 2i)π/5, of which B adds (-2 + 6i)π/5.
+test "a pole isn't blamed for a zero that was moved while the value was withheld" {
+  tab = open_tab("/")
+  drag(tab, [(0.6, 0.2), (1.03, 1.03)])
+  drag(tab, [(-3, 1), (3, -1)])
+  drag(tab, [(1.03, 1.03), (1.8, 1.2)])
+  expect logged(tab) == ["Pole B: winding 0 → +1. Zero 1 was moved. Jumped by (−6 − 6i)π/5"]
+}
+
+// The new pole gets the free name, A, and is put at the origin. So the value goes to (3 + i)π.
+test "nor for a pole that was swapped for a new one of the same name" {
+  tab = open_tab("/")
+  drag(tab, [(0.6, 0.2), (1.03, 1.03)])
+  tab.press_in(role(:button, "Pole A"), "delete")
+  tab.click("Add a pole")
+  drag(tab, [(1.03, 1.03), (1.8, 1.2)])
+  expect logged(tab) == ["Pole B: winding 0 → +1. Pole A was moved. Jumped by (13 + i)π/5"]
 }
