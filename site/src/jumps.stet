@@ -18,6 +18,14 @@ pub type Cause =
   | removed(Name)
   | reordered(Name, Order)
 
+spec fn Cause.is_about(self, mark: Mark) -> Bool {
+  match self {
+    :wound(pole, _, _) => pole == mark.name.short()
+    :cancelled(name) | :uncovered(name) | :added(name) | :removed(name) | :reordered(name, _) =>
+      name == mark.name
+  }
+}
+
 pub data Jump { causes: List<Cause>, change: Value }
 
 pub spec fn total_change(jumps: [Jump]) -> Ratio {
@@ -110,6 +118,13 @@ fn jumps_between(before: Snapshot, after: Snapshot) -> List<Jump> {
   claim if not is_same_function and result is [jump] {
     jump.change.ratio().is_same(difference)
       and every cause: Cause { jump.causes.has(cause) == happened(cause, before, after) }
+  }
+
+  // No pole takes the blame for another mark. One that an entry leaves out is just as it was.
+  claim every jump in result {
+    every mark in after.function.marks {
+      before.function.marks.has(mark) or any cause in jump.causes { cause.is_about(mark) }
+    }
   }
 
   // Unless a mark has changed and nothing is logged, the jumps add up to the change in value.
