@@ -44,8 +44,8 @@ test "cancelling a pole and uncovering it are logged, and numbered in that order
   tab = open_tab("/")
   drag(tab, [(-3, 1), (-1, 0), (-3, 1)])
   expect logged(tab) == [
-    "Pole A is no longer cancelled. Jumped by (2 + 4i)π/5",
-    "Pole A was cancelled. Jumped by (−2 − 4i)π/5",
+    "Pole A is no longer cancelled. Zero 1 was moved. Jumped by (2 + 4i)π/5",
+    "Pole A was cancelled. Zero 1 was moved. Jumped by (−2 − 4i)π/5",
   ]
   expect tab.attribute(css(".jumps li:first-child"), "value") == "2"
   expect tab.attribute(css(".jumps li:last-child"), "value") == "1"

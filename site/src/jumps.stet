@@ -17,12 +17,20 @@ pub type Cause =
   | added(Name)
   | removed(Name)
   | reordered(Name, Order)
+  | moved(Name)
 
 spec fn Cause.is_about(self, mark: Mark) -> Bool {
   match self {
     :wound(pole, _, _) => pole == mark.name.short()
-    :cancelled(name) | :uncovered(name) | :added(name) | :removed(name) | :reordered(name, _) =>
-      name == mark.name
+    :cancelled(name) | :uncovered(name) | :added(name) | :removed(name) => name == mark.name
+    :reordered(name, _) | :moved(name) => name == mark.name
+  }
+}
+
+// Says that each of these marks is just as it was before, or else that one of the causes names it.
+spec fn account_for(causes: [Cause], placed: [Mark], before: Snapshot) -> Bool {
+  every mark in placed {
+    before.function.marks.has(mark) or any cause in causes { cause.is_about(mark) }
   }
 }
 
@@ -106,9 +114,12 @@ fn jumps_between(before: Snapshot, after: Snapshot) -> List<Jump> {
   }
 
   // A new function gets one entry if a pole has crossed the path, or if something else has happened
-  // and the value has changed. That entry has every cause, and the whole change.
+  // and the value has changed. That entry has every cause, and the whole change. Sliding a mark
+  // about changes the value smoothly, so by itself that gets no entry.
   spec is_due = any cause: Cause {
-    happened(cause, before, after) and (cause is :wound(_, _, _) or not difference.top.is_zero())
+    happened(cause, before, after)
+      and cause is not :moved(_)
+      and (cause is :wound(_, _, _) or not difference.top.is_zero())
   }
 
   claim if not is_same_function {
@@ -120,12 +131,8 @@ fn jumps_between(before: Snapshot, after: Snapshot) -> List<Jump> {
       and every cause: Cause { jump.causes.has(cause) == happened(cause, before, after) }
   }
 
-  // No pole takes the blame for another mark. One that an entry leaves out is just as it was.
-  claim every jump in result {
-    every mark in after.function.marks {
-      before.function.marks.has(mark) or any cause in jump.causes { cause.is_about(mark) }
-    }
-  }
+  // No pole takes the blame for a change to another mark.
+  claim every jump in result { account_for(jump.causes, after.function.marks, before) }
 
   // Unless a mark has changed and nothing is logged, the jumps add up to the change in value.
   claim if is_same_function or not result.is_empty() { total_change(result).is_same(difference) }
@@ -138,10 +145,10 @@ fn jumps_between(before: Snapshot, after: Snapshot) -> List<Jump> {
 
   // A new function has new residues at every pole, so its jump can't be shared out among them.
   causes = causes_between(before, after)
-  if causes.is_empty() { return [] }
+  leading = causes.first_where(cause => cause is not :moved(_)) else return []
   change = after.value.minus(before.value)
   proof ratio.only_zero_is_the_same_as_zero(change.ratio(), difference)
-  prove happened(causes[0], before, after)
+  prove happened(leading, before, after)
   if change.times_pi.is_zero() and not causes.any(cause => cause is :wound(_, _, _)) { return [] }
   [Jump { causes, change }]
 }
@@ -195,11 +202,16 @@ spec fn befell(cause: Cause, mark: Mark, before: Snapshot, after: Snapshot) -> B
     :cancelled(name) => name == mark.name and blew_up and not blows_up
     :uncovered(name) => name == mark.name and blows_up and not blew_up
     :reordered(name, order) => name == mark.name and order == mark.order and order != earlier.order
+    :moved(name) => name == mark.name
+      and mark.at != earlier.at
+      and blew_up == blows_up
+      and (not blows_up or turns(before.path, earlier.at) == turns(after.path, mark.at))
     :added(_) | :removed(_) => false
   }
 }
 
-// Sliding a mark about changes the value smoothly, so by itself that's not a cause.
+// A mark is said to have moved only if it hasn't crossed the path, been cancelled or been
+// uncovered.
 pub spec fn happened(cause: Cause, before: Snapshot, after: Snapshot) -> Bool {
   if cause is :removed(name) {
     before.mark_named(name) is not none and after.mark_named(name) is none
@@ -210,6 +222,7 @@ pub spec fn happened(cause: Cause, before: Snapshot, after: Snapshot) -> Bool {
 
 fn causes_between(before: Snapshot, after: Snapshot) -> List<Cause> {
   claim every cause: Cause { result.has(cause) == happened(cause, before, after) }
+  claim account_for(result, after.function.marks, before)
 
   var causes = List<Cause>()
   for i, mark in before.function.marks {
@@ -230,6 +243,8 @@ fn causes_between(before: Snapshot, after: Snapshot) -> List<Cause> {
           or any seen in after.function.marks[..i] { befell(cause, seen, before, after) })
     }
 
+    invariant account_for(causes, after.function.marks[..i], before)
+
     earlier = before.mark_named(mark.name) else {
       causes.push(:added(mark.name))
       continue
@@ -240,7 +255,7 @@ fn causes_between(before: Snapshot, after: Snapshot) -> List<Cause> {
       (some(from), some(to)) if from != to => causes.push(:wound(mark.name.short(), from, to))
       (some(_), none) => causes.push(:cancelled(mark.name))
       (none, some(_)) => causes.push(:uncovered(mark.name))
-      else => {}
+      else => if earlier.at != mark.at { causes.push(:moved(mark.name)) }
     }
   }
 

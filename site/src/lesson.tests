@@ -37,7 +37,7 @@ test "the path can run through a cancelled pole" {
   expect shown_value(tab) == "withheld"
   drag(tab, [(1, 1.5), (-1, 0)])
   expect tab.texts(css(".readout dd")) == ["0", "0"]
-  expect logged(tab) == ["Pole A was cancelled. Jumped by (13 − 9i)π/10"]
+  expect logged(tab) == ["Pole A was cancelled. Zero 1 was moved. Jumped by (13 − 9i)π/10"]
 }
 
 test "the double pole makes no jump until there's a zero" {

@@ -41,6 +41,7 @@ fn cause(what: Cause) -> Text {
     :added(name) => "{subject(name)} was added."
     :removed(name) => "{subject(name)} was removed."
     :reordered(name, order) => "{subject(name)} now has order {order}."
+    :moved(name) => "{subject(name)} was moved."
   }
 }
 
