@@ -37,3 +37,21 @@ test "the warning names every pole that's too close, and no other" {
   expect tab.texts(css("tbody tr > :last-child")).map(adds => adds == "?")
     == [true, false, true, true, false]
 }
+
+// The function has no poles, and is so large on this path that the sampling is well off 0.
+test "the verdict doesn't contradict the two rows above it" {
+  tab = open_in_square(List.filled_by(8, index => "z.{index}.500.300.3"))
+  rows = tab.texts(css(".readout dd"))
+  expect rows[0] == "0" and rows[1] != "0" and tab.has_text(css(".verdict"), "They differ")
+}
+
+test "the numerical row keeps a small part that the sampling got right" {
+  poles = "p.0.3450.1100.3_p.1.3450.1100.1_p.2.-1750.800.2_p.3.3450.1100.3_p.4.-1450.-1100.3"
+    + "_p.5.3450.1100.3_p.6.-2200.-2650.3"
+  zeros = "z.0.-2550.-1650.3_z.1.0.500.1_z.2.2150.1100.1_z.3.1450.1250.2_z.4.-1150.-1050.2"
+  path = "c.215.-2069_s.2015.2368_s.3555.1130_s.-426.1868_s.1989.10_s.-2926.438"
+  tab = open_tab("/#{poles}_{zeros}_{path}_jump")
+  rows = tab.texts(css(".readout dd"))
+  expect rows[0] == "8.44754×10⁻⁶ − 2.479583×10⁻⁶i" and tab.has_text(css(".verdict"), "They agree")
+  expect rows[1].ends_with("×10⁻⁶i")
+}
