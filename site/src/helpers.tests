@@ -1,8 +1,11 @@
+import random
+
 import ./complex { Complex }
 import ./contour { Contour }
 import ./spline { Handle }
-import ./grid { Point }
-import ./marks { Index, Mark, Name, Order }
+import ./grid { Point, board_x, board_y }
+import ./marks { Index, Kind, Mark, Name, Order, highest_order, most_of_a_kind }
+import ./scene { Scene }
 
 // These take a place as it's written on the axes, and not in grid steps.
 pub fn point(x: F64, y: F64) -> Point {
@@ -48,4 +51,25 @@ pub fn contour_of(outline: Outline) -> Contour {
       is_corner,
     }),
   }
+}
+
+fn some_point(edit dice: random.Rng) -> Point {
+  Point { x: dice.below(2 * board_x + 1) - board_x, y: dice.below(2 * board_y + 1) - board_y }
+}
+
+// A scene that uses the whole board, with up to as many marks as it holds. Some of them are stacked.
+pub fn some_scene(edit dice: random.Rng) -> Scene {
+  var placed = List<Mark>(), handles = List<Handle>()
+  for kind in Kind.all {
+    for index in 0..dice.below(most_of_a_kind + 1) {
+      at = if index > 0 and dice.below(3) == 0 { placed[0].at } else { some_point(edit dice) }
+      placed.push(Mark { name: Name { kind, index }, at, order: dice.below(highest_order) + 1 })
+    }
+  }
+
+  for _ in 0..3 + dice.below(6) {
+    handles.push(Handle { at: some_point(edit dice), is_corner: dice.below(4) == 0 })
+  }
+
+  Scene { marks: placed, contour: Contour { handles } }
 }

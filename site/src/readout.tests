@@ -1,5 +1,9 @@
+import random
 import test_tabs { BrowserTab, css, open_tab }
 
+import ./complex { Complex }
+import ./helpers { some_scene }
+import ./link
 import ./steps { shown_value, windings }
 
 with test_tabs
@@ -54,4 +58,54 @@ test "the numerical row keeps a small part that the sampling got right" {
   rows = tab.texts(css(".readout dd"))
   expect rows[0] == "8.44754×10⁻⁶ − 2.479583×10⁻⁶i" and tab.has_text(css(".verdict"), "They agree")
   expect rows[1].ends_with("×10⁻⁶i")
+}
+
+// Reads a number such as "−2.5×10⁻⁷".
+fn read_real(text: Str) -> F64 {
+  var plain = text.replace("−", "-").replace("×10", "e").replace("⁻", "-")
+  for digit, raised in ["⁰", "¹", "²", "³", "⁴", "⁵", "⁶", "⁷", "⁸", "⁹"] {
+    plain = plain.replace(raised, "{digit}")
+  }
+
+  plain.to_float() else panic("that's no number")
+}
+
+fn read_complex(text: Str) -> Complex {
+  var number = Complex {}
+  for part in text.replace(" + ", " ").replace(" − ", " −").words() {
+    if part.strip_suffix("i") is some(size) {
+      number.im = read_real(if size is "" | "−" { "{size}1" } else { size })
+    } else {
+      number.re = read_real(part)
+    }
+  }
+
+  number
+}
+
+test "the difference that's stated is the one between the two rows, and decides the verdict" {
+  set_time_limit(120s)
+  tab = open_tab("/")
+  var dice = random.new(1), agreed = 0, differed = 0
+  for _ in 0..80 {
+    tab.visit("/#{link.encode(some_scene(edit dice))}")
+    [by_residues, by_sampling] = tab.texts(css(".readout dd")).map(read_complex) else continue
+    sentence = tab.texts(css(".verdict"))[0]
+    number = sentence.words().list().first_where(word => word[0].is_digit()) else panic("no number")
+    stated = read_real(number[..number.size - 1])
+
+    // The rows are rounded to seven digits, and the difference to two.
+    rounding = 1e-6 * max(by_residues.abs(), by_sampling.abs()) + 0.05 * stated
+    expect (by_residues - by_sampling).abs().is_near(stated, rounding)
+    limit = 1e-7 * max(by_residues.abs(), 1.0)
+    if sentence.starts_with("They agree.") {
+      agreed += 1
+      expect stated <= 1.05 * limit
+    } else {
+      differed += 1
+      expect stated >= 0.95 * limit
+    }
+  }
+
+  expect agreed > 0 and differed > 0
 }
