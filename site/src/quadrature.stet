@@ -17,6 +17,9 @@ const rule: List<(F64, F64)> = [
 const tolerance = 1e-13
 const most_halvings = 8
 
+// A larger rounding error than this could matter to the comparison, so it's never hidden.
+const negligible = 1e-9
+
 pub data Integral {
   value: Complex,
 
@@ -58,11 +61,12 @@ pub fn integrate(factors: Factors, path: [Point]) -> Integral {
 // How far the value may be from the truth through rounding alone.
 pub fn Integral.uncertainty(self) -> F64 { @size * tolerance }
 
-// The value, with 0 for a part that's too small to tell from a rounding error.
+// The value, with 0 for a part that's negligible and can't be told from a rounding error.
 pub fn Integral.without_noise(self) -> Complex {
+  noise = min(@uncertainty(), negligible)
   Complex {
-    re: if @value.re.abs() <= @uncertainty() { 0.0 } else { @value.re },
-    im: if @value.im.abs() <= @uncertainty() { 0.0 } else { @value.im },
+    re: if @value.re.abs() <= noise { 0.0 } else { @value.re },
+    im: if @value.im.abs() <= noise { 0.0 } else { @value.im },
   }
 }
 

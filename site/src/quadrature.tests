@@ -30,3 +30,8 @@ test "only a part that's within 10⁻¹³ of the integral's size is taken for ro
   expect one.without_noise() == Complex { im: signal }
   expect other.without_noise() == Complex { re: signal }
 }
+
+test "however large the integral's size, a part that's over 10⁻⁹ is kept" {
+  large = Integral { value: Complex { re: 0.99e-9, im: -1.01e-9 }, size: 1e20, trail: [] }
+  expect large.without_noise() == Complex { im: -1.01e-9 }
+}

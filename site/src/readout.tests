@@ -14,11 +14,11 @@ fn open_in_square(marks: [Text]) -> BrowserTab {
 }
 
 // The function is z²⁴ / (z - 0.5), so the integral is 2πi / 2²⁴. At the square's corners it's over
-// 10¹³, so the sampling can't tell that from 0.
+// 10¹³, so the sampling gives nothing but its rounding errors.
 test "where rounding spoils the sampling, each method's row shows its own answer" {
   tab = open_in_square(List.filled_by(8, index => "z.{index}.0.0.3") + ["p.0.500.0.1"])
   expect tab.texts(css(".readout dt")) == ["Adding up residues", "Integrating numerically"]
-  expect tab.texts(css(".readout dd")) == ["3.74507×10⁻⁷i", "0"]
+  expect tab.texts(css(".readout dd")) == ["3.74507×10⁻⁷i", "−0.00390625 − 0.01367188i"]
   expect shown_value(tab) == "= 3.745×10⁻⁷i"
   expect tab.has_text(css(".verdict"), "rounding spoils the sampling")
   expect tab.count(css(".verdict.agreed")) == 0

@@ -16,7 +16,7 @@ pub fn poles(names: [Text]) -> Text {
 pub data Verdict { is_agreed: Bool, sentence: Text }
 
 pub fn compare(by_residues: Complex, by_sampling: Integral) -> Verdict {
-  gap = (by_residues - by_sampling.value).abs()
+  gap = (by_residues - by_sampling.without_noise()).abs()
   is_agreed = gap <= agreement * max(by_residues.abs(), 1.0)
   size = notation.real(gap, 2)
   sentence = if is_agreed {
