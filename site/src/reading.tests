@@ -1,4 +1,6 @@
-import ./helpers { Outline, Sample, circle, contour_of, is_about, marks_of, pole, zero }
+import random
+
+import ./helpers { Outline, Sample, circle, contour_of, is_about, marks_of, pole, some_scene, zero }
 import ./marks { Mark }
 
 fn read_on(placed: [Mark], curve: Contour) -> Reading { Reading(Rational(placed), curve.path()) }
@@ -27,6 +29,13 @@ test "every pole that's too close is named, but not a zero or a cancelled pole" 
 test "the residue theorem holds" (samples: List<Sample>, outline: Outline, is_crowded: Bool) {
   reading = read_on(marks_of(samples, if is_crowded { 0.001 } else { 0.7 }), contour_of(outline))
   :found(by_residues, by_sampling) = reading.outcome else return
+  expect (by_residues.rounded() - by_sampling.value).abs() <= by_sampling.uncertainty()
+}
+
+test "the residue theorem holds with as many marks as the board takes" (seed: Size) {
+  var dice = random.new(seed)
+  drawn = some_scene(edit dice)
+  :found(by_residues, by_sampling) = read_on(drawn.marks, drawn.contour).outcome else return
   expect (by_residues.rounded() - by_sampling.value).abs() <= by_sampling.uncertainty()
 }
 
