@@ -42,6 +42,15 @@ test "what's been typed is kept when the next press is on the plane" {
   expect tab.value("Re") == "0" and tab.value("Im") == "0.5"
 }
 
+test "what's been typed is kept when a finger taps the plane" {
+  tab = open_tab("/")
+  click_at(tab, -1, 0)
+  tab.type("Re", "3")
+  tab.finger_down(css("#plane"), 100, -100)
+  tab.finger_up()
+  expect tab.texts(css("tbody tr > :first-child"))[0] == "A at 3"
+}
+
 // With A doubled, its residue is the slope of (z + 3 - i) / (z² - 2z + 2) at -1, or (13 - 4i) / 25.
 test "a pole's order can be raised, and the pole removed" {
   tab = open_tab("/")
