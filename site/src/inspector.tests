@@ -51,6 +51,29 @@ test "what's been typed is kept when a finger taps the plane" {
   expect tab.texts(css("tbody tr > :first-child"))[0] == "A at 3"
 }
 
+test "what's been typed is kept, whatever is done on the plane next" {
+  (is_finger, has_pen, is_drag) = (each(false, true), each(false, true), each(false, true))
+  (x, y) = each((100.0, -100.0), (60.0, -20.0), (-300.0, 200.0))
+  tab = open_tab("/")
+  if has_pen { tab.click("Draw a path") }
+  tab.focus(role(:button, "Pole A"))
+  tab.type("Re", "3")
+
+  route: List<(F64, F64)> = if is_drag { [(x + 150.0, y), (x + 150.0, y + 80.0)] } else { [] }
+  if is_finger {
+    tab.finger_down(css("#plane"), x, y)
+    for (next_x, next_y) in route { tab.finger_move(css("#plane"), next_x, next_y) }
+    tab.finger_up()
+  } else {
+    tab.point_at(css("#plane"), x, y)
+    tab.pointer_down()
+    for (next_x, next_y) in route { tab.point_at(css("#plane"), next_x, next_y) }
+    tab.pointer_up()
+  }
+
+  expect tab.texts(css("tbody tr > :first-child"))[0] == "A at 3"
+}
+
 // With A doubled, its residue is the slope of (z + 3 - i) / (z² - 2z + 2) at -1, or (13 - 4i) / 25.
 test "a pole's order can be raised, and the pole removed" {
   tab = open_tab("/")
