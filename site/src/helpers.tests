@@ -57,7 +57,8 @@ fn some_point(edit dice: random.Rng) -> Point {
   Point { x: dice.below(2 * board_x + 1) - board_x, y: dice.below(2 * board_y + 1) - board_y }
 }
 
-// A scene that uses the whole board, with up to as many marks as it holds. Some of them are stacked.
+// A scene that uses the whole board, with up to as many marks as it holds. Some of them are
+// stacked.
 pub fn some_scene(edit dice: random.Rng) -> Scene {
   var placed = List<Mark>(), handles = List<Handle>()
   for kind in Kind.all {

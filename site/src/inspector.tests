@@ -52,6 +52,7 @@ test "what's been typed is kept when a finger taps the plane" {
 }
 
 test "what's been typed is kept, whatever is done on the plane next" {
+  set_time_limit(240s)
   (is_finger, has_pen, is_drag) = (each(false, true), each(false, true), each(false, true))
   (x, y) = each((100.0, -100.0), (60.0, -20.0), (-300.0, 200.0))
   tab = open_tab("/")

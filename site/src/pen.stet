@@ -34,6 +34,6 @@ pub fn finish_stroke() {
     return
   }
 
-  bench.preview(Scene { ..bench.scene, contour: drawn })
+  bench.commit(Scene { ..bench.scene, contour: drawn })
   put_down()
 }

@@ -32,7 +32,7 @@ pub view Plane() {
       on.pointermove={pointer.move(event)}
       on.pointerup={pointer.up(event)}
       on.pointercancel={pointer.cancel()}
-      on.mousedown.prevent={Window.focus("plane")}
+      on.mousedown={event.prevent_default()}
       on.keydown={commands.nudge(event)}
     >
       <Shade/>

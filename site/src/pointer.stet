@@ -19,13 +19,11 @@ var press: Press? = none
 pub live is_down = @press is not none
 
 pub fn down(event: PointerEvent) {
+  Window.focus("plane")
   if event.button != 0 or @press is not none { return }
   reach = drawing.steps_across(if event.touch { finger_reach } else { mouse_reach }, event)
   @press = Press { pointer_id: event.id, at: drawing.point_under(event), reach }
-  if pen.is_on {
-    bench.hold()
-    pen.draw_to(drawing.point_under(event))
-  }
+  if pen.is_on { pen.draw_to(drawing.point_under(event)) }
 }
 
 pub fn move(event: PointerEvent) {
