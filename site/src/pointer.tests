@@ -1,4 +1,4 @@
-import test_tabs { css, open_tab, role }
+import test_tabs { css, open_tab, role, wait }
 
 import ./steps { click_at, drag, first_value, move_to, press_at, shown_value, windings }
 
@@ -49,6 +49,19 @@ test "a click on the curve adds one handle, however often it's repeated" {
   tab = open_tab("/")
   for _ in 0..2 { click_at(tab, -0.8, 1.6) }
   expect tab.count(css(".knob")) == 7
+}
+
+test "a press doesn't scroll a plane that's partly out of the window" {
+  tab = open_tab("/")
+  tab.resize(900, 600)
+
+  // Pointing at the plane brings all of it into view, so this scrolls back to the top.
+  move_to(tab, 3, 0)
+  tab.scroll_by(css("#plane"), 0, -200)
+  before = tab.bounding_box(css("#plane"))
+  tab.pointer_down()
+  wait(50ms)
+  expect tab.bounding_box(css("#plane")) == before
 }
 
 test "Escape puts back what's being dragged" {
