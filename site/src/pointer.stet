@@ -1,4 +1,6 @@
 // Turns presses and drags on the plane into changes to the scene.
+import browser
+
 import ./bench
 import ./drawing
 import ./grid { Point }
@@ -19,7 +21,8 @@ var press: Press? = none
 pub live is_down = @press is not none
 
 pub fn down(event: PointerEvent) {
-  Window.focus("plane")
+  // Scrolling would move the plane out from under the pointer.
+  document.element("svg#plane").focus(prevent_scroll: true)
   if event.button != 0 or @press is not none { return }
   reach = drawing.steps_across(if event.touch { finger_reach } else { mouse_reach }, event)
   @press = Press { pointer_id: event.id, at: drawing.point_under(event), reach }
