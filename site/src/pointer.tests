@@ -95,3 +95,13 @@ test "a second finger is ignored, and an interrupted touch is put back" {
   tab.cancel_touch()
   expect shown_value(tab) == first_value
 }
+
+test "a palm that's rejected doesn't end another pointer's drag" {
+  tab = open_tab("/")
+  press_at(tab, 0.6, 0.2)
+  move_to(tab, 1.8, 1.2)
+  tab.finger_down(css("#plane"), -300, 200)
+  tab.cancel_touch()
+  tab.pointer_up()
+  expect shown_value(tab) == "= 2π"
+}
