@@ -1,6 +1,6 @@
-import test_tabs { css, open_tab, role, wait }
+import test_tabs { BrowserTab, css, open_tab, role, wait }
 
-import ./steps { click_at, drag, first_value, move_to, press_at, shown_value, windings }
+import ./steps { click_at, drag, drawn_path, first_value, move_to, press_at, shown_value, windings }
 
 with test_tabs
 
@@ -104,4 +104,34 @@ test "a palm that's rejected doesn't end another pointer's drag" {
   tab.cancel_touch()
   tab.pointer_up()
   expect shown_value(tab) == "= 2π"
+}
+
+type Stray = lifts | is_cancelled | stays
+
+// Drags through four places, with a stray finger just after one of them, and returns what's shown.
+fn after_a_drag(tab: BrowserTab, has_pen: Bool, stray: Stray?, after: Int) -> (Text, Text) {
+  tab.click("Start this one over")
+  if has_pen { tab.click("Draw a path") }
+  for i, (re, im) in [(0.6, 0.2), (2.5, 0.2), (2.5, 2.0), (0.5, 2.0)] {
+    move_to(tab, re, im)
+    if i == 0 { tab.pointer_down() }
+    if i != after or stray is none { continue }
+    tab.finger_down(css("#plane"), -100, 0)
+    tab.finger_move(css("#plane"), -300, 200)
+    if stray == :lifts { tab.finger_up() }
+    if stray == :is_cancelled { tab.cancel_touch() }
+  }
+
+  tab.pointer_up()
+  if stray == :stays { tab.finger_up() }
+  (shown_value(tab), drawn_path(tab))
+}
+
+test "whatever a stray finger does, a drag or a stroke comes out the same" {
+  set_time_limit(120s)
+  (tab, has_pen) = (open_tab("/"), each(false, true))
+  alone = after_a_drag(tab, has_pen, none, 0)
+  for stray in Stray.all {
+    for after in [0, 2] { expect after_a_drag(tab, has_pen, stray, after) == alone }
+  }
 }
