@@ -31,7 +31,7 @@ pub view Plane() {
       on.pointerdown={pointer.down(event)}
       on.pointermove={pointer.move(event)}
       on.pointerup={pointer.up(event)}
-      on.pointercancel={pointer.cancel()}
+      on.pointercancel={pointer.interrupt(event)}
       on.mousedown={event.prevent_default()}
       on.keydown={commands.nudge(event)}
     >

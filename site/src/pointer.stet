@@ -49,6 +49,10 @@ pub fn up(event: PointerEvent) {
   bench.keep_preview()
 }
 
+pub fn interrupt(event: PointerEvent) {
+  if press_by(event) is not none { cancel() }
+}
+
 fn take_grip(held: Press) -> Grip {
   taken = Grip(bench.scene, held.at, held.reach, bench.selected)
   @press = Press { ..held, grip: taken }
