@@ -1,4 +1,4 @@
-import test_tabs { css, open_tab }
+import test_tabs { css, open_tab, role }
 
 import ./steps { click_at, drag, first_value, logged, move_to, press_at, shown_value, windings }
 
@@ -33,4 +33,13 @@ test "Escape abandons a stroke" {
   expect tab.count(css(".stroke")) == 0 and tab.is_disabled("Undo")
   tab.click("Reverse")
   expect windings(tab) == ["−1", "0", "0"]
+}
+
+test "a handle of the old path can't be changed once a new path is drawn" {
+  tab = open_tab("/")
+  tab.click("Draw a path")
+  tab.focus(role(:button, "Handle 6"))
+  drag(tab, [(0.3, -0.3), (1.7, -0.3), (1.7, -1.7), (0.3, -1.7)])
+  tab.press(each("c", "delete"))
+  expect tab.count(css(".knob")) == 4 and tab.count(css(".selected")) == 0
 }
