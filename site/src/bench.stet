@@ -16,6 +16,9 @@ pub var recent = Tape()
 var before_drag: Scene? = none
 var history = History<Scene>.new()
 
+// Commands act on what's selected, so it has to be in the scene.
+tested claim if @selected is some(piece) { @scene.place_of(piece) is not none }
+
 pub live is_held = @before_drag is not none
 pub live can_undo = @history.can_undo()
 pub live can_redo = @history.can_redo()
