@@ -34,6 +34,8 @@ pub fn finish_stroke() {
     return
   }
 
+  // The old path's handles are gone, and one of them may have been selected.
+  bench.select(none)
   bench.commit(Scene { ..bench.scene, contour: drawn })
   put_down()
 }
