@@ -14,3 +14,24 @@ test "a dot or a single straight move isn't a loop" {
   expect contour_along([point(0, 0), point(0.1, 0)]) is none
   expect contour_along([point(0, 0), point(3, 0)]) is none
 }
+
+// What a steady hand draws in going straight from each corner to the next.
+fn stroke_through(corners: [Point]) -> List<Point> {
+  var stroke: List<Point> = [corners[0]]
+  for i in 1..corners.size {
+    (from, along) =
+      (Complex.at(corners[i - 1]), Complex.at(corners[i]) - Complex.at(corners[i - 1]))
+    moves = (along.abs() / 0.05).ceil().to_int_clamped()
+    for k in 1..=moves {
+      stroke.push((from + along * (F64(k) / F64(moves))).nearest_point())
+    }
+  }
+
+  stroke
+}
+
+test "three sides of a box go around what's beside the stroke's end" {
+  stroke = stroke_through([point(0, 0), point(2.5, 0), point(2.5, 2.5), point(0.2, 2.5)])
+  drawn = contour_along(stroke) else panic("it's long enough")
+  expect winding_number(drawn.path(), point(0.4, 2.2)) == 1
+}
