@@ -1,3 +1,5 @@
+import random
+
 import ./helpers { point }
 import ./winding { winding_number }
 
@@ -34,4 +36,16 @@ test "three sides of a box go around what's beside the stroke's end" {
   stroke = stroke_through([point(0, 0), point(2.5, 0), point(2.5, 2.5), point(0.2, 2.5)])
   drawn = contour_along(stroke) else panic("it's long enough")
   expect winding_number(drawn.path(), point(0.4, 2.2)) == 1
+}
+
+// Rounding off a corner takes some room, but no more than half of the 1.2 between two handles.
+test "the path passes within 0.6 of all that was drawn" {
+  var dice = random.new(each(0..200)), corners = List<Point>()
+  for _ in 0..3 + dice.below(3) {
+    corners.push(Point { x: dice.below(6001) - 3000, y: dice.below(4001) - 2000 })
+  }
+
+  stroke = stroke_through(corners)
+  path = (contour_along(stroke) else panic("it's long enough")).path()
+  for at in stroke { expect path.any(near => near.is_within(600, at)) }
 }
