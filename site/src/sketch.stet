@@ -35,6 +35,9 @@ fn spaced_out(stroke: [Point], spacing: F64) -> List<Point> {
     }
   }
 
+  // The loop closes from where the stroke ended.
+  if walked >= spacing / 2.0 { places.push(stroke[stroke.size - 1]) }
+
   // A last handle that's right beside the first would put a kink where the loop closes.
   if distance(places[0], places[places.size - 1]) < spacing / 2.0 { _ = places.pop() }
   places
