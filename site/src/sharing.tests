@@ -1,4 +1,4 @@
-import test_tabs { css, open_tab, wait }
+import test_tabs { css, open_tab, role, wait }
 
 import ./steps { first_value, logged, move_to, press_at, shown_value, windings }
 
@@ -71,4 +71,27 @@ test "going back from a link to the plain address brings back the first scene" {
   expect shown_value(tab) == first_value
   tab.forward()
   expect shown_value(tab) == "= 2πi"
+}
+
+test "a damaged link that's pasted over a scene doesn't cost that scene at the next reload" {
+  tab = open_tab("/")
+  tab.click("Reverse")
+  wait(300ms)
+  tab.visit("/#p.0.0")
+  wait(300ms)
+  expect tab.has_text(css(".toast"), "damaged")
+  tab.reload()
+  expect windings(tab) == ["−1", "0", "0"]
+}
+
+test "a run of quick changes isn't lost to a reload" {
+  tab = open_tab("/")
+  tab.focus(role(:button, "The path"))
+  for _ in 0..10 {
+    tab.press("right")
+    wait(240ms)
+  }
+
+  tab.reload()
+  expect tab.attribute("Handle 1", "transform") == "translate(110 -20)"
 }
