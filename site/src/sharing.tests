@@ -1,6 +1,8 @@
-import test_tabs { css, open_tab, role, wait }
+import random
+import test_tabs { BrowserTab, css, open_tab, role, wait }
 
-import ./steps { first_value, logged, move_to, press_at, shown_value, windings }
+import ./drawing
+import ./steps { drawn_path, first_value, logged, move_to, press_at, shown_value, windings }
 
 with test_tabs
 
@@ -94,4 +96,49 @@ test "a run of quick changes isn't lost to a reload" {
 
   tab.reload()
   expect tab.attribute("Handle 1", "transform") == "translate(110 -20)"
+}
+
+// The path that a reload would draw, or none if the address is a damaged link.
+fn path_in_address(tab: BrowserTab) -> Text? {
+  opened = match tab.address().cut('#').1 {
+    some(fragment) => try link.decode(fragment)
+    none => experiments.starting_scene(:jump)
+  }
+
+  drawing.points(opened.contour.path())
+}
+
+// The steps are 100 ms apart. Only the path changes, which saves painting the backdrop again.
+test "whatever happens, the address opens a scene that was showing in the last 300 ms" {
+  set_time_limit(120s)
+  var dice = random.new(each(1..=3)), linked = experiments.starting_scene(:jump)
+  tab = open_tab("/")
+  var shown: List<Text> = [drawn_path(tab)], links_behind = 0, steps_damaged = 0
+  for _ in 0..60 {
+    match dice.below(10) {
+      0..=3 => tab.press_in(role(:button, "The path"), ["left", "up", "r"][dice.below(3)])
+      4 => tab.press(["ctrl+z", "ctrl+shift+z"][dice.below(2)])
+      5 => {
+        linked.contour.shift(10, 0)
+        tab.visit("/#{link.encode(linked)}")
+        links_behind += 1
+      }
+      6 => {
+        tab.visit("/#p.{shown.size}")
+        links_behind += 1
+      }
+      7 if links_behind > 0 => {
+        tab.back()
+        links_behind -= 1
+      }
+      else => {}
+    }
+
+    wait(100ms)
+    shown.push(drawn_path(tab))
+    kept = path_in_address(tab)
+    steps_damaged = if kept is none { steps_damaged + 1 } else { 0 }
+    expect steps_damaged < 3
+    if kept is some(path) { expect shown[max(shown.size - 4, 0)..].has(path) }
+  }
 }
