@@ -8,35 +8,44 @@ import ./bench
 import ./experiments
 import ./link
 
-// Browsers limit how often the address may change, so it waits for the scene to be still.
-const settling_time = 250ms
+// Browsers limit how often the address may change.
+const time_between_writes = 250ms
 
 live wanted = link.encode(bench.scene)
+
+// The scene that a reload would open, or none if the address is a damaged link.
+live addressed = if router.fragment().is_empty() {
+  some(experiments.starting_scene(:jump))
+} else {
+  link.decode(router.fragment())
+}
 
 // The last fragment that this page wrote or opened, so that it's not mistaken for a new link.
 var known = ""
 
-// The end of a drag counts as a change, since only then is there something to undo.
+// A new link has to be read before it can be written over, and a drag may yet be cancelled.
+live is_behind = router.fragment() == @known and not bench.is_held and @addressed != bench.scene
+
 task write_address {
-  restart on @wanted, bench.is_held
+  run while @is_behind and not rest.running
 
-  await sleep(settling_time)
-
-  // The address stays plain until something has been changed.
-  if router.fragment().is_empty() and not bench.can_undo { return }
   @known = @wanted
   router.replace("#{@wanted}")
+  rest()
+}
+
+action rest() {
+  skip if running
+
+  await sleep(time_between_writes)
 }
 
 task read_address {
   restart on router.fragment()
 
-  text = router.fragment()
-  if text == @known { return }
-  @known = text
-  if text.is_empty() {
-    bench.open(experiments.starting_scene(:jump))
-  } else if link.decode(text) is some(linked) {
+  if router.fragment() == @known { return }
+  @known = router.fragment()
+  if @addressed is some(linked) {
     bench.open(linked)
   } else {
     toasts.show("That link is damaged, so it couldn’t be opened.", kind: :warning)
