@@ -1,5 +1,10 @@
 // All that a mouse can do to the scene has to be possible with the keys alone.
-import test_tabs { BrowserTab, css, open_tab, role }
+import random
+import test_tabs { BrowserTab, css, open_tab, role, wait }
+
+import ./grid { Point }
+import ./helpers { some_scene }
+import ./link
 
 with test_tabs
 
@@ -29,4 +34,40 @@ test "the keys can add a handle, and move it" {
   expect tab.count(css(".knob")) == 7
   tab.press("up")
   expect tab.attribute(role(:button, "Handle 3"), "transform") == "translate(-80 -165)"
+}
+
+fn type_place(tab: BrowserTab, at: Point) {
+  tab.press("enter")
+  for (field, steps) in [("Re", at.x), ("Im", at.y)] {
+    expect tab.is_focused(field)
+    tab.type(field, "{F64(steps) / 1000.0}")
+    tab.press("tab")
+  }
+}
+
+test "the keys alone can build a scene from scratch" {
+  set_time_limit(240s)
+  var dice = random.new(each(1, 2))
+  wanted = some_scene(edit dice)
+  tab = open_tab("/")
+  for name in ["Pole A", "Pole B", "Pole C", "Zero 1"] + List.filled(3, "Handle 1") {
+    tab_to(tab, role(:button, name))
+    tab.press("delete")
+  }
+
+  for index, handle in wanted.contour.handles {
+    if index < 3 { tab_to(tab, role(:button, "Handle {index + 1}")) } else { tab.press("h") }
+    if handle.is_corner { tab.press("c") }
+    type_place(tab, handle.at)
+  }
+
+  for mark in wanted.marks {
+    tab.press(if mark.name.kind == :pole { "p" } else { "z" })
+    type_place(tab, mark.at)
+    tab_to(tab, "Order {mark.order}")
+    tab.press("enter")
+  }
+
+  wait(300ms)
+  expect tab.address() == "/#{link.encode(wanted)}"
 }
