@@ -15,6 +15,7 @@ pub table Command | label: Str                         | keys: Keys {
   draw            | "Draw a path"                      | "d"
   reverse         | "Reverse"                          | "r"
   walk            | "Walk it"                          | "w"
+  add_handle      | "Add a handle after this one"      | "h"
   corner          | "Switch between corner and smooth" | "c"
   remove          | "Remove"                           | "delete"
   undo            | "Undo"                             | "mod+z"
@@ -38,6 +39,7 @@ pub fn is_available(command: Command) -> Bool {
   match command {
     :add_pole => bench.scene.free_name(:pole) is not none
     :add_zero => bench.scene.free_name(:zero) is not none
+    :add_handle => bench.selected is some(:handle(_)) and bench.scene.contour.can_gain_handle()
     :corner => bench.selected is some(:handle(_))
     :remove => bench.selected is some(piece) and bench.scene.can_remove(piece)
     :undo => bench.can_undo
@@ -55,6 +57,7 @@ pub fn run(command: Command) {
     :draw => if pen.is_on { pen.put_down() } else { pen.pick_up() }
     :reverse => bench.commit(Scene { ..bench.scene, contour: bench.scene.contour.reversed() })
     :walk => walk.start_or_stop()
+    :add_handle => add_handle()
     :corner => switch_corner()
     :remove => remove_selected()
     :undo => bench.go_back()
@@ -71,6 +74,15 @@ fn add(kind: Kind) {
   mark = Mark { name, at: bench.scene.free_place() }
   bench.commit(Scene { ..bench.scene, marks: bench.scene.marks + [mark] })
   bench.select(:mark(name))
+  Window.focus("plane")
+}
+
+fn add_handle() {
+  some(:handle(index)) = bench.selected else return
+  var next = copy bench.scene
+  added = next.contour.add_handle(next.contour.spot_after(index)) else panic("there's room for one")
+  bench.commit(next)
+  bench.select(:handle(added))
   Window.focus("plane")
 }
 

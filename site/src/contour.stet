@@ -60,9 +60,17 @@ pub fn Contour.nearest_spot(self, to: Point) -> Spot {
   nearest
 }
 
+// The spot that's halfway from a handle to the next.
+pub fn Contour.spot_after(self, index: Size) -> Spot {
+  stretch = span(@handles, index)
+  Spot { at: stretch[stretch.size / 2], after: index }
+}
+
+pub fn Contour.can_gain_handle(self) -> Bool { @handles.size < most_handles }
+
 // Returns the new handle's index, or none if there are too many already.
 pub fn Contour.add_handle(edit self, spot: Spot) -> Size? {
-  if @handles.size == most_handles { return none }
+  if not @can_gain_handle() { return none }
   @handles.insert(spot.after + 1, Handle { at: nearest_on_board(spot.at.x, spot.at.y) })
   spot.after + 1
 }

@@ -24,7 +24,8 @@ pub view HelpButton() {
       <Theory/>
       <h3>"Keys"</h3>
       <p>
-        "Tab selects the path, a handle, a pole or a zero. The arrows move it, and go further with Shift."
+        "Tab selects the path, a handle, a pole or a zero. The arrows move it, and go further with Shift. "
+        "Enter goes to its fields, under the plane."
       </p>
       <shortcuts.Sheet commands={shortcut_list}/>
     </dialog.Dialog>

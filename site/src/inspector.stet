@@ -7,6 +7,11 @@ import ./pen
 import ./scene { Piece }
 import ./wording
 
+// Tab would select each piece on its way here, so the keyboard needs a direct route.
+pub fn focus_fields() {
+  if bench.selected is some(:mark(_) | :handle(_)) { Window.focus("place-Re") }
+}
+
 pub view Inspector() {
   <div class="inspector" role="group" aria-label="Selection">
     match bench.selected {
@@ -59,7 +64,7 @@ view Part(label: Str, steps: Int, limit: Int, on.enter: Int) {
 
   <label>
     {label}
-    <input autocomplete="off" aria-invalid={@is_wrong} value={edit @text} on.change={enter()}/>
+    <input id="place-{label}" autocomplete="off" aria-invalid={@is_wrong} value={edit @text} on.change={enter()}/>
   </label>
   if @is_wrong {
     <p class="problem" role="alert">

@@ -71,3 +71,10 @@ test "the keys alone can build a scene from scratch" {
   wait(300ms)
   expect tab.address() == "/#{link.encode(wanted)}"
 }
+
+test "H adds nothing to a path that has all 40 handles" {
+  handles = List.filled_by(40, i => "c.{i * 50}.{i % 2 * 500}")
+  tab = open_tab("/#{handles.join("_")}_jump")
+  tab.press_in(role(:button, "Handle 40"), "h")
+  expect tab.count(css(".knob")) == 40 and tab.is_disabled("Undo")
+}

@@ -5,6 +5,7 @@ import ./clearance
 import ./commands
 import ./drawing { height, unit, width }
 import ./grid { Point }
+import ./inspector
 import ./marks { Mark, names_at, power_at }
 import ./notation
 import ./pen
@@ -34,6 +35,7 @@ pub view Plane() {
       on.pointercancel={pointer.interrupt(event)}
       on.mousedown={event.prevent_default()}
       on.keydown={commands.nudge(event)}
+      on.keydown.enter.prevent={inspector.focus_fields()}
     >
       <Shade/>
       <Axes/>
