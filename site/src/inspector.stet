@@ -64,7 +64,13 @@ view Part(label: Str, steps: Int, limit: Int, on.enter: Int) {
 
   <label>
     {label}
-    <input id="place-{label}" autocomplete="off" aria-invalid={@is_wrong} value={edit @text} on.change={enter()}/>
+    <input
+      id="place-{label}"
+      autocomplete="off"
+      aria-invalid={@is_wrong}
+      value={edit @text}
+      on.change={enter()}
+    />
   </label>
   if @is_wrong {
     <p class="problem" role="alert">

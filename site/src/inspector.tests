@@ -19,6 +19,14 @@ test "a typed place is rounded to the nearest 0.001" {
   expect parse_steps("3.9004", board_x) == 3900 and parse_steps("3.9006", board_x) is none
 }
 
+test "a field doesn't keep a number that was rounded away" {
+  tab = open_tab("/")
+  tab.focus(role(:button, "Pole B"))
+  tab.type("Re", "1.0004")
+  tab.press("enter")
+  expect tab.value("Re") == "1"
+}
+
 test "a place that isn't on the board is refused, with a reason" {
   tab = open_tab("/")
   tab.focus(role(:button, "Pole A"))
