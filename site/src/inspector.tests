@@ -27,6 +27,17 @@ test "a field doesn't keep a number that was rounded away" {
   expect tab.value("Re") == "1"
 }
 
+test "once a number is accepted, the field says just where the pole is" {
+  tab = open_tab("/")
+  tab.focus(role(:button, "Pole B"))
+  for typed in ["2", "2.0004", "1.9996", " 2,0 ", "2e0", "−0.0004", "0.0004", "3.9004", "3.8999"] {
+    tab.type("Re", typed)
+    tab.press("enter")
+    expect tab.texts(css("tbody tr > :first-child"))[1].replace("at i", "at 0 + i")
+      == "B at {tab.value("Re")} + i"
+  }
+}
+
 test "a place that isn't on the board is refused, with a reason" {
   tab = open_tab("/")
   tab.focus(role(:button, "Pole A"))
