@@ -59,7 +59,9 @@ view Part(label: Str, steps: Int, limit: Int, on.enter: Int) {
   fn enter() {
     typed = parse_steps(@text, limit)
     @is_wrong = typed is none
-    on.enter(typed else return)
+    rounded = typed else return
+    @text = "{in_units(rounded)}"
+    on.enter(rounded)
   }
 
   <label>
