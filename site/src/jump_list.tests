@@ -69,3 +69,15 @@ test "nor for a pole that was swapped for a new one of the same name" {
   drag(tab, [(1.03, 1.03), (1.8, 1.2)])
   expect logged(tab) == ["Pole B: winding 0 → +1. Pole A was moved. Jumped by (13 + i)π/5"]
 }
+
+// Each reversal logs all eight poles. A digit is 7.6 pixels wide, and so are the dot and its space.
+test "there's room beside each entry for its whole number" {
+  set_time_limit(120s)
+  poles = List.filled_by(8, index => "p.{index}.{index * 200}.0.1")
+  tab = open_tab("/#{poles.join("_")}_c.2000.-500_c.2000.500_c.-900.0_jump")
+  for reversals in 1..=13 {
+    tab.press("r")
+    room = tab.bounding_box(css(".jumps li:first-child")).x - tab.bounding_box(role(:log)).x
+    expect room >= 7.6 * F64("{8 * reversals}".size + 1)
+  }
+}
