@@ -2,6 +2,8 @@ import ./bench
 import ./wording
 
 pub view JumpList() {
+  live digits = "{bench.jump_count}".size
+
   <section class="panel jumps" aria-labelledby="jumps-title">
     <header>
       <h2 id="jumps-title">"Jump log"</h2>
@@ -13,7 +15,7 @@ pub view JumpList() {
       if bench.jump_count == 0 {
         <p class="muted">"No jumps yet. Pull the path across a pole."</p>
       }
-      <ol>
+      <ol style.padding-inline-start="{max(@digits, 2) + 1}.5ch">
         for age, jump in bench.jumps.reversed() key bench.jump_count - age {
           <li value={bench.jump_count - age}>
             <div>{wording.causes(jump)}</div>
