@@ -33,6 +33,7 @@ pub view Plane() {
       on.pointermove={pointer.move(event)}
       on.pointerup={pointer.up(event)}
       on.pointercancel={pointer.interrupt(event)}
+      // The browser would give the focus to whichever piece is on top, and so select it.
       on.mousedown={event.prevent_default()}
       on.keydown={commands.nudge(event)}
       on.keydown.enter.prevent={inspector.focus_fields()}

@@ -25,7 +25,8 @@ pub fn lay_out(found: Reading) -> Routes? {
 fn head_to_tail(terms: [Term]) -> List<Leg> {
   var legs = List<Leg>(), from = Complex {}
   for term in terms {
-    to = from + contribution(term.pole, term.winding else continue).rounded()
+    count = term.winding else panic("there's no value unless every pole has a winding number")
+    to = from + contribution(term.pole, count).rounded()
     if to != from { legs.push(Leg { pole: term.pole.name, from, to }) }
     from = to
   }
