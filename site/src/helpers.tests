@@ -4,6 +4,7 @@ import ./complex { Complex }
 import ./contour { Contour }
 import ./spline { Handle }
 import ./grid { Point, board_x, board_y }
+import ./line { Choice, Line }
 import ./marks { Index, Kind, Mark, Name, Order, highest_order, most_of_a_kind }
 import ./scene { Scene }
 
@@ -18,6 +19,13 @@ pub fn pole(index: Index, x: F64, y: F64, order: Order = 1) -> Mark {
 
 pub fn zero(index: Index, x: F64, y: F64, order: Order = 1) -> Mark {
   Mark { name: Name { kind: :zero, index }, at: point(x, y), order }
+}
+
+// The choices are for poles A, B and so on.
+pub fn line_with(choices: [Choice]) -> Line {
+  var line = Line {}
+  for index, choice in choices { line.choices[index] = choice }
+  line
 }
 
 pub fn is_about(value: Complex, re: F64, im: F64) -> Bool {
