@@ -1,7 +1,8 @@
 // Integrates along a path by sampling the function. It knows nothing of residues or winding
 // numbers, which is what makes it a check on them.
 import ./complex { Complex }
-import ./grid { Point }
+import ./detours { Obstacle }
+import ./grid { Point, steps_per_unit }
 import ./marks { Factors }
 
 // The five-point Gauss-Legendre rule on the interval from -1 to 1, as places and weights.
@@ -17,6 +18,17 @@ const rule: List<(F64, F64)> = [
 const tolerance = 1e-13
 const most_halvings = 8
 
+// The real line is followed edge by edge for this many grid steps each way, and the rest of it is
+// folded up and cut into panels.
+const far = 16_000.0
+const tail_panels = 16
+
+// A wide detour keeps to where f is small, so that less is lost to rounding.
+const widest_detour = 1000.0
+
+// An edge of the line is cut short near the poles, and then needs fewer halvings.
+const line_halvings = 4
+
 // A larger rounding error than this could matter to the comparison, so it's never hidden.
 const negligible = 1e-9
 
@@ -27,6 +39,7 @@ pub data Integral {
   size: F64,
 
   // The running total at each point of the path, and then once more on getting back to the start.
+  // The real line has none.
   trail: List<Complex>,
 }
 
@@ -56,6 +69,72 @@ pub fn integrate(factors: Factors, path: [Point]) -> Integral {
   }
 
   Integral { value: total.value, size: total.size, trail }
+}
+
+// Integrates along the whole real line, with symmetric limits. The function has to fall off, and a
+// pole on the path has to be simple. `direction` is 1 for left to right, and otherwise -1.
+pub fn integrate_line(factors: Factors, poles: [Obstacle], direction: Int) -> Integral {
+  // A principal value is the mean of the detours to either side.
+  middle = if poles.any(pole => pole.level == 0) {
+    (near_part(factors, pushed(poles, 1)) + near_part(factors, pushed(poles, -1))) / 2.0
+  } else {
+    near_part(factors, poles)
+  }
+
+  total = middle + tails(factors)
+  Integral { value: total.value * F64(direction), size: total.size, trail: [] }
+}
+
+fn pushed(poles: [Obstacle], level: Int) -> List<Obstacle> {
+  poles.map(pole => if pole.level == 0 { Obstacle { ..pole, level } } else { pole })
+}
+
+fn near_part(factors: Factors, poles: [Obstacle]) -> Piece {
+  corners = detours.corners(poles, widest_detour, far)
+  var total = Piece {}
+  for i in 1..corners.size { total += graded(factors, poles, corners[i - 1], corners[i]) }
+  total
+}
+
+// Cuts an edge, which is in grid steps, until each part is short beside its distance from the
+// poles.
+fn graded(factors: Factors, poles: [Obstacle], from: Complex, to: Complex) -> Piece {
+  middle = (from + to) / 2.0
+  nearest = poles.min_by(pole => (in_steps(pole.at) - middle).abs()) else panic("f falls off")
+  origin = in_steps(nearest.at)
+  if 2.0 * (to - from).abs() > (origin - middle).abs() {
+    return graded(factors, poles, from, middle) + graded(factors, poles, middle, to)
+  }
+
+  // A detour can pass 0.0005 from a pole. Measuring from that pole keeps all the gap's digits.
+  var shifted = Factors()
+  for place, power in factors {
+    shifted[Point { x: place.x - nearest.at.x, y: place.y - nearest.at.y }] = power
+  }
+
+  (start, end) = ((from - origin) / F64(steps_per_unit), (to - origin) / F64(steps_per_unit))
+  refined(shifted, start, end, sampled(shifted, start, end), line_halvings)
+}
+
+fn in_steps(point: Point) -> Complex { Complex { re: F64(point.x), im: F64(point.y) } }
+
+// Integrates f(x) + f(-x) from `far` to infinity. With x = far / t, that's smooth for t from 0
+// to 1.
+fn tails(factors: Factors) -> Piece {
+  half = 0.5 / F64(tail_panels)
+  var total = Piece {}
+  for panel in 0..tail_panels {
+    for (place, weight) in rule {
+      t = (F64(2 * panel + 1) + place) * half
+      x = far / F64(steps_per_unit) / t
+      for re in [x, -x] {
+        value = value_at(factors, Complex { re }) * (x / t * half * weight)
+        total += Piece { value, size: value.abs() }
+      }
+    }
+  }
+
+  total
 }
 
 // How far the value may be from the truth through rounding alone.

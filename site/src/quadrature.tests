@@ -1,7 +1,7 @@
 import math { pi }
 
 import ./helpers { circle, is_about, point, pole, zero }
-import ./marks { factors }
+import ./marks { Mark, factors }
 
 test "1 / z gains a quarter turn along each side of a square" {
   square = [point(1, -1), point(1, 1), point(-1, 1), point(-1, -1)]
@@ -34,4 +34,27 @@ test "only a part that's within 10⁻¹³ of the integral's size is taken for ro
 test "however large the integral's size, a part that's over 10⁻⁹ is kept" {
   large = Integral { value: Complex { re: 0.99e-9, im: -1.01e-9 }, size: 1e20, trail: [] }
   expect large.without_noise() == Complex { im: -1.01e-9 }
+}
+
+fn on_line(poles: [(Mark, Int)], direction: Int = 1) -> Complex {
+  obstacles = poles.map(((mark, level)) => Obstacle { at: mark.at, level })
+  integrate_line(factors(poles.map(((mark, _)) => mark)), obstacles, direction).value
+}
+
+// Past ±16 there's still 0.125 of this to come.
+test "1 / (x² + 1) is followed all the way to infinity, in either direction" {
+  pair = [(pole(0, 0, 1), 1), (pole(1, 0, -1), -1)]
+  expect is_about(on_line(pair), pi, 0) and is_about(on_line(pair, direction: -1), -pi, 0)
+}
+
+test "1 / (x - a) gives half a turn with symmetric limits, or nothing as a principal value" {
+  expect is_about(on_line([(pole(0, 3.9, 2.9), 1)]), 0, pi)
+  level = each(1, 0, -1)
+  expect is_about(on_line([(pole(0, -3.9, 0), level)]), 0, pi * F64(level))
+}
+
+test "the line threads between poles that are one step apart, and goes wide of a tall stack" {
+  expect is_about(on_line([(pole(0, 3.9, 0), 1), (pole(1, 3.899, 0), -1)]), 0, 2000.0 * pi)
+  crowd = List.filled_by(8, i => (pole(i, F64(i) * 0.001, 0, order: 3), -1))
+  expect is_about(on_line(crowd), 0, 0)
 }
