@@ -162,7 +162,7 @@ pub spec fn are_crossings(jumps: [Jump], poles: [Pole], before: [Point], after: 
       and name == pole.name
       and from == turns(before, pole.at)
       and to == turns(after, pole.at)
-      and jumps[i].change.ratio() == share_of(pole, to - from)
+      and jumps[i].change.ratio() == share_of(pole, 2 * (to - from))
   }
 }
 
@@ -176,7 +176,7 @@ fn crossings(poles: [Pole], before: [Point], after: [Point]) -> List<Jump> {
     if from == to { continue }
     found.push(Jump {
       causes: [:wound(pole.name, from, to)],
-      change: contribution(pole, to - from),
+      change: contribution(pole, 2 * (to - from)),
     })
   }
 

@@ -108,18 +108,18 @@ view Curve() {
 view Halo(term: Term) {
   <g
     class="halo"
-    class.too-close={term.winding is none}
-    class.enclosed={(term.winding else 0) != 0}
+    class.too-close={term.half_turns() is none}
+    class.enclosed={(term.half_turns() else 0) != 0}
     transform="translate({drawing.x(term.pole.at)} {drawing.y(term.pole.at)})"
     aria-hidden="true"
   >
     // A new key starts the ripple again, so it plays whenever the winding number changes.
-    if term.winding is some(count) { <circle class="ripple" key={count} r="12"/> }
+    if term.winding is :whole(count) { <circle class="ripple" key={count} r="12"/> }
     <circle class="glow" r="22"/>
     <circle class="zone" r={drawing.length(clearance.radius)}/>
     <Label at={term.pole.at}>
       {term.pole.name}
-      if term.winding is some(count) and count != 0 {
+      if term.winding is :whole(count) and count != 0 {
         <tspan class="count">" {if count > 0 { "↺" } else { "↻" }} {notation.signed(count)}"</tspan>
       }
     </Label>

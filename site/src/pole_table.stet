@@ -5,9 +5,19 @@ import extra/data_table
 import ./bench
 import ./complex { Complex }
 import ./notation
-import ./reading { Term, contribution }
+import ./reading { Term }
+import ./wording
 
-data Row { pole: Text, place: Text, order: Int, winding: Int?, residue: Text, adds: Text }
+data Row {
+  pole: Text,
+  place: Text,
+  order: Int,
+  winding: Text,
+  half_turns: Int?,
+  residue: Text,
+  adds: Text,
+}
+
 Row is fields.Fields
 
 fn row_for(term: Term) -> Row {
@@ -15,9 +25,10 @@ fn row_for(term: Term) -> Row {
     pole: term.pole.name,
     place: notation.decimal(Complex.at(term.pole.at)),
     order: term.pole.order,
-    winding: term.winding,
+    winding: wording.winding(term.winding),
+    half_turns: term.half_turns(),
     residue: notation.decimal(term.pole.residue.rounded(), digits: 3),
-    adds: term.winding.map(count => notation.briefly(contribution(term.pole, count))) else "?",
+    adds: term.adds().map(notation.briefly) else "?",
   }
 }
 
@@ -41,14 +52,14 @@ pub view PoleTable() {
     view cell(row, field) {
       match field {
         "pole" => {
-          <b class.enclosed={(row.winding else 0) != 0}>{row.pole}</b>
+          <b class.enclosed={(row.half_turns else 0) != 0}>{row.pole}</b>
           <span class="muted">
             " at {row.place}" if row.order > 1 { ", order {row.order}" }
           </span>
         }
-        "winding" => match row.winding {
-          some(count) => <b class.enclosed={count != 0}>{notation.signed(count)}</b>
-          none => <b class="too-close">"too close"</b>
+        "winding" => match row.half_turns {
+          some(count) => <b class.enclosed={count != 0}>{row.winding}</b>
+          none => <b class="too-close">{row.winding}</b>
         }
         else => "{@table.cell_text(row, field)}"
       }

@@ -14,30 +14,40 @@ import ./winding { reversing_negates, turns, winding_number }
 
 part proofs/reading
 
-// One pole's part in the sum. It has no winding number while the path is too close to it.
-pub data Term { pole: Pole, winding: Int? }
+// A pole has no winding number while the path is too close to it. On the real line it can also be
+// pinched, or be on the path, with the winding number that it would have inside.
+pub type Winding = whole(Int) | too_close | pinched | on_path(inside: Int)
+
+// One pole's part in the sum.
+pub data Term { pole: Pole, winding: Winding }
 
 // Every value of the integral is an exact multiple of π.
 pub data Value { times_pi: Fraction }
 
-pub type Outcome =
-  | withheld(too_close: List<Text>)
-  | found(by_residues: Value, by_sampling: Integral)
+// Why there's no value. The lists name poles, and all but the first reason are the real line's.
+pub data Reasons {
+  too_close: List<Text>,
+  pinched: List<Text> = [],
+  no_principal_value: List<Text> = [],
+  fails_to_fall_off: Bool = false,
+}
+
+pub type Outcome = withheld(Reasons) | found(by_residues: Value, by_sampling: Integral)
 
 pub data Reading { terms: List<Term>, outcome: Outcome }
 
 // In a claim, a value is a Ratio, with its factor of π left out.
 pub spec fn Value.ratio(self) -> Ratio { @times_pi.ratio() }
 
-// This is 2πi times the winding number times the residue.
-pub spec fn share_of(pole: Pole, winding: Int) -> Ratio {
-  pole.residue.ratio().times(Whole { im: 2 }.times(Whole { re: winding }))
+// Each half turn around a pole adds πi times its residue.
+pub spec fn share_of(pole: Pole, half_turns: Int) -> Ratio {
+  pole.residue.ratio().times(Whole { im: half_turns })
 }
 
 // The integral, by the residue theorem.
 pub spec fn residue_sum(poles: [Pole], path: [Point]) -> Ratio {
   last = poles.last() else return Ratio.zero()
-  residue_sum(poles[..poles.size - 1], path).plus(share_of(last, turns(path, last.at)))
+  residue_sum(poles[..poles.size - 1], path).plus(share_of(last, 2 * turns(path, last.at)))
 }
 
 pub fn Value.rounded(self) -> Complex { @times_pi.rounded() * pi }
@@ -48,14 +58,26 @@ pub fn Value.minus(self, other: Value) -> Value {
   Value { times_pi: @times_pi.minus(other.times_pi) }
 }
 
-pub fn contribution(pole: Pole, winding: Int) -> Value {
-  claim result.ratio() == share_of(pole, winding)
+pub fn contribution(pole: Pole, half_turns: Int) -> Value {
+  claim result.ratio() == share_of(pole, half_turns)
 
-  Value { times_pi: pole.residue.times(Gaussian(0, 2 * winding)) }
+  Value { times_pi: pole.residue.times(Gaussian(0, half_turns)) }
 }
 
+// This is none for a pole that keeps the integral from having a value.
+pub fn Term.half_turns(self) -> Int? {
+  match @winding {
+    :whole(count) => 2 * count
+    :on_path(inside) if @pole.order == 1 => inside
+    else => none
+  }
+}
+
+pub fn Term.adds(self) -> Value? { contribution(@pole, try @half_turns()) }
+
 fn term_for(pole: Pole, path: [Point]) -> Term {
-  Term { pole, winding: if grazes(path, pole.at) { none } else { winding_number(path, pole.at) } }
+  if grazes(path, pole.at) { return Term { pole, winding: :too_close } }
+  Term { pole, winding: :whole(winding_number(path, pole.at)) }
 }
 
 pub fn Reading.new(function: Rational, path: [Point]) -> Reading {
@@ -64,25 +86,27 @@ pub fn Reading.new(function: Rational, path: [Point]) -> Reading {
   claim every i, term in result.terms {
     term.pole == function.poles[i]
       and if grazes(path, term.pole.at) {
-        term.winding is none
+        term.winding == :too_close
       } else {
-        term.winding == turns(path, term.pole.at)
+        term.winding == :whole(turns(path, term.pole.at))
       }
   }
 
   // There's never a value while the path is too close to a pole, and that pole is named.
   claim every at: Point {
     if net_order(function.marks, at) < 0 and grazes(path, at) {
-      result.outcome is :withheld(names) and names.has(names_at(function.marks, at, :pole))
+      result.outcome is :withheld(why) and why.too_close.has(names_at(function.marks, at, :pole))
     }
   }
 
   // The value is withheld for no other reason, and no other pole is blamed.
   claim (result.value() is none) == any pole in function.poles { grazes(path, pole.at) }
-  claim if result.outcome is :withheld(names) {
-    not names.is_empty() and every name in names {
-      any pole in function.poles { pole.name == name and grazes(path, pole.at) }
-    }
+  claim if result.outcome is :withheld(why) {
+    why == Reasons { too_close: why.too_close }
+      and not why.too_close.is_empty()
+      and every name in why.too_close {
+        any pole in function.poles { pole.name == name and grazes(path, pole.at) }
+      }
   }
 
   // One value is the sum of 2πi × winding × residue, and the other is sampled along the same path.
@@ -92,8 +116,11 @@ pub fn Reading.new(function: Rational, path: [Point]) -> Reading {
   }
 
   terms = function.poles.map(pole => term_for(pole, path))
-  too_close = terms.filter(term => term.winding is none).map(term => term.pole.name)
-  if not too_close.is_empty() { return Reading { terms, outcome: :withheld(too_close) } }
+  too_close = terms.filter(term => term.winding == :too_close).map(term => term.pole.name)
+  if not too_close.is_empty() {
+    return Reading { terms, outcome: :withheld(Reasons { too_close }) }
+  }
+
   proof terms_add_up_to_residue_sum(terms, function.poles, path)
   Reading { terms, outcome: :found(sum_of(terms), integrate(function.factors, path)) }
 }
@@ -106,7 +133,7 @@ fn sum_of(terms: [Term]) -> Value {
     // It's the same number as the sum on paper, though not always the same fraction.
     invariant times_pi.ratio().is_same(total_of(terms[..i]))
 
-    count = term.winding else panic("a sum needs every winding number")
+    count = term.half_turns() else panic("a sum needs every winding number")
     spec so_far = times_pi.ratio()
     times_pi = times_pi.plus(contribution(term.pole, count).times_pi)
     proof a_running_sum_stays_the_same(
@@ -136,10 +163,10 @@ pub proof fn reversing_the_contour_negates_the_reading(function: Rational, curve
 
   // The same poles are too close, and each of the others has the opposite winding number.
   claim every i, term in forward.terms {
-    if term.winding is some(count) {
-      backward.terms[i].winding == -count
+    if term.winding is :whole(count) {
+      backward.terms[i].winding == :whole(-count)
     } else {
-      backward.terms[i].winding is none
+      backward.terms[i].winding == :too_close
     }
   }
 

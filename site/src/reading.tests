@@ -22,8 +22,8 @@ test "every pole that's too close is named, but not a zero or a cancelled pole" 
     pole(0, 1, 0), pole(1, 0, 0), pole(2, 0, 1.05), pole(3, -1, 0), zero(0, -1, 0), zero(1, 0, -1),
   ]
   reading = read_on(placed, circle(0, 0, 1))
-  expect reading.outcome == :withheld(["A", "C"])
-  expect reading.terms.map(term => term.winding) == [none, some(1), none]
+  expect reading.outcome == :withheld(Reasons { too_close: ["A", "C"] })
+  expect reading.terms.map(term => term.winding) == [:too_close, :whole(1), :too_close]
 }
 
 test "the residue theorem holds" (samples: List<Sample>, outline: Outline, is_crowded: Bool) {
@@ -42,7 +42,8 @@ test "the residue theorem holds with as many marks as the board takes" (seed: Si
 test "reversing the contour negates each winding number" (samples: List<Sample>, outline: Outline) {
   (placed, curve) = (marks_of(samples, 0.7), contour_of(outline))
   expect read_on(placed, curve.reversed()).terms.map(term => term.winding)
-    == read_on(placed, curve).terms.map(term => term.winding.map(count => -count))
+    == read_on(placed, curve).terms
+      .map(term => if term.winding is :whole(count) { Winding.whole(-count) } else { term.winding })
 }
 
 test "reversing the contour negates both values" (samples: List<Sample>, outline: Outline) {

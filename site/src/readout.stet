@@ -25,7 +25,7 @@ pub view Readout() {
           by_residues={by_residues}
           by_sampling={by_sampling}
         />
-        :withheld(names) => <Warning names={names}/>
+        :withheld(why) => <Warning names={why.too_close}/>
       }
     </div>
   </section>

@@ -1,7 +1,7 @@
 // Lays out the two routes to the integral's value. One is the running total of f(z) dz along the
 // path, and the other is the poles' contributions, head to tail. They end at the same place.
 import ./complex { Complex }
-import ./reading { Reading, Term, contribution }
+import ./reading { Reading, Term }
 
 // The picture is a square that has (0, 0) in its middle. The routes keep within the inner size.
 pub const outer_size = 220.0
@@ -25,8 +25,8 @@ pub fn lay_out(found: Reading) -> Routes? {
 fn head_to_tail(terms: [Term]) -> List<Leg> {
   var legs = List<Leg>(), from = Complex {}
   for term in terms {
-    count = term.winding else panic("there's no value unless every pole has a winding number")
-    to = from + contribution(term.pole, count).rounded()
+    share = term.adds() else panic("there's no value unless every pole has a winding number")
+    to = from + share.rounded()
     if to != from { legs.push(Leg { pole: term.pole.name, from, to }) }
     from = to
   }

@@ -41,7 +41,7 @@ pub view Walker() {
 
   <g class="walker" aria-hidden="true">
     for term in bench.reading.terms key term.pole.name {
-      if term.winding is none { continue }
+      if term.winding == :too_close { continue }
       pole = term.pole.at
       <line x1={x(pole)} y1={y(pole)} x2={x(at)} y2={y(at)}/>
       <text x={x(pole)} y={y(pole)} dy="2.1em">

@@ -4,6 +4,7 @@ import ./jumps { Cause, Jump }
 import ./marks { Name }
 import ./notation
 import ./quadrature { Integral }
+import ./reading { Winding }
 
 // The two methods agree if they're within this, or within this share of a value that's over 1.
 const agreement = 1e-7
@@ -11,6 +12,15 @@ const agreement = 1e-7
 pub fn poles(names: [Text]) -> Text {
   if names.size <= 1 { return "pole {names.join("")}" }
   "poles {names[..names.size - 1].join(", ")} and {names[names.size - 1]}"
+}
+
+pub fn winding(of_pole: Winding) -> Text {
+  match of_pole {
+    :whole(count) => notation.signed(count)
+    :too_close => "too close"
+    :pinched => "pinched"
+    :on_path(_) => "on the path"
+  }
 }
 
 pub data Verdict { is_agreed: Bool, sentence: Text }

@@ -41,7 +41,8 @@ proof fn the_last_pole_has_the_last_jump(
   } else {
     not jumps.is_empty()
       and are_crossings(jumps[..jumps.size - 1], others, before, after)
-      and total_change(jumps) == total_change(jumps[..jumps.size - 1]).plus(share_of(last, gained))
+      and total_change(jumps)
+        == total_change(jumps[..jumps.size - 1]).plus(share_of(last, 2 * gained))
   }
 }
 
@@ -61,8 +62,8 @@ proof fn crossings_add_up(jumps: [Jump], poles: [Pole], before: [Point], after: 
       residue_sum(others, before),
       residue_sum(others, after),
       last,
-      from,
-      to,
+      2 * from,
+      2 * to,
     )
   }
 }
