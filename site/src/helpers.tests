@@ -4,7 +4,7 @@ import ./complex { Complex }
 import ./contour { Contour }
 import ./spline { Handle }
 import ./grid { Point, board_x, board_y }
-import ./line { Choice, Line }
+import ./line { Arc, Choice, Line }
 import ./marks { Index, Kind, Mark, Name, Order, highest_order, most_of_a_kind }
 import ./scene { Scene }
 
@@ -81,4 +81,29 @@ pub fn some_scene(edit dice: random.Rng) -> Scene {
   }
 
   Scene { marks: placed, contour: Contour { handles } }
+}
+
+// Up to 16 marks, mostly with a value along the line. Many are on the axis, stacked or crowded.
+pub fn some_line_scene(edit dice: random.Rng) -> (List<Mark>, Line) {
+  (spacing, middle) = ([1, 50, 300][dice.below(3)], dice.below(6001) - 3000)
+  poles = 1 + dice.below(most_of_a_kind)
+  var placed = List<Mark>()
+  var line = Line { arc: Arc.all[dice.below(2)], is_reversed: dice.below(2) == 0 }
+  for (kind, count) in [(Kind.pole, poles), (Kind.zero, dice.below(poles + 1))] {
+    for index in 0..count {
+      crowded = Point { x: middle + spacing * (dice.below(7) - 3), y: [0, 0, 100, -100][dice.below(4)] }
+      at = if dice.below(3) == 0 { some_point(edit dice) } else { crowded }
+      order = if dice.below(2) == 0 { 1 } else { dice.below(highest_order) + 1 }
+      if kind == :pole {
+        line.choices[index] = match placed.first_where(mark => mark.at == at) {
+          some(under) if dice.below(4) > 0 => line.choices[under.name.index]
+          else => [Choice.plus, :minus, :principal][dice.below(if order == 1 { 3 } else { 2 })]
+        }
+      }
+
+      placed.push(Mark { name: Name { kind, index }, at, order })
+    }
+  }
+
+  (placed, line)
 }

@@ -34,7 +34,10 @@ pub data Reasons {
 
 pub type Outcome = withheld(Reasons) | found(by_residues: Value, by_sampling: Integral)
 
-pub data Reading { terms: List<Term>, outcome: Outcome }
+// The real line's value is the first of these minus the second.
+pub data Closing { whole_loop: Value, arc: Value }
+
+pub data Reading { terms: List<Term>, outcome: Outcome, closing: Closing? = none }
 
 // In a claim, a value is a Ratio, with its factor of π left out.
 pub spec fn Value.ratio(self) -> Ratio { @times_pi.ratio() }
@@ -125,7 +128,12 @@ pub fn Reading.new(function: Rational, path: [Point]) -> Reading {
   Reading { terms, outcome: :found(sum_of(terms), integrate(function.factors, path)) }
 }
 
-fn sum_of(terms: [Term]) -> Value {
+pub spec fn total_of(terms: [Term]) -> Ratio {
+  last = terms.last() else return Ratio.zero()
+  total_of(terms[..terms.size - 1]).plus(share_of(last.pole, last.half_turns() else 0))
+}
+
+pub fn sum_of(terms: [Term]) -> Value {
   claim result.ratio().is_same(total_of(terms))
 
   var times_pi = Fraction.zero()

@@ -1,10 +1,5 @@
 part of reading
 
-spec fn total_of(terms: [Term]) -> Ratio {
-  last = terms.last() else return Ratio.zero()
-  total_of(terms[..terms.size - 1]).plus(share_of(last.pole, last.half_turns() else 0))
-}
-
 proof fn terms_add_up_to_residue_sum(terms: [Term], poles: [Pole], path: [Point]) {
   require terms.size == poles.size
   require every i, term in terms {
