@@ -1,4 +1,3 @@
-import math { pi }
 import random
 
 import ./helpers { is_about, line_with, pole, some_line_scene, zero }

@@ -91,7 +91,11 @@ pub fn some_line_scene(edit dice: random.Rng) -> (List<Mark>, Line) {
   var line = Line { arc: Arc.all[dice.below(2)], is_reversed: dice.below(2) == 0 }
   for (kind, count) in [(Kind.pole, poles), (Kind.zero, dice.below(poles + 1))] {
     for index in 0..count {
-      crowded = Point { x: middle + spacing * (dice.below(7) - 3), y: [0, 0, 100, -100][dice.below(4)] }
+      crowded = Point {
+        x: middle + spacing * (dice.below(7) - 3),
+        y: [0, 0, 100, -100][dice.below(4)],
+      }
+
       at = if dice.below(3) == 0 { some_point(edit dice) } else { crowded }
       order = if dice.below(2) == 0 { 1 } else { dice.below(highest_order) + 1 }
       if kind == :pole {

@@ -1,17 +1,20 @@
 // The log of the integral's jumps, and of what caused each one.
+import ./course { Course }
 import ./grid { Point }
 import ./marks { Mark, Name, Order, net_order, power_at }
 import ./ratio { Ratio }
 import ./rational { Pole, Rational }
-import ./reading { Value, contribution, residue_sum, share_of }
-import ./winding { turns, winding_number }
+import ./reading { Value, contribution, share_of }
 
 part proofs/jumps
 
 pub const most_kept = 100
 
+// A side is given by its level. Only the real line is said to have been reversed.
 pub type Cause =
   | wound(pole: Text, from: Int, to: Int)
+  | changed_side(pole: Text, from: Int, to: Int)
+  | reversed
   | cancelled(Name)
   | uncovered(Name)
   | added(Name)
@@ -21,10 +24,16 @@ pub type Cause =
 
 spec fn Cause.is_about(self, mark: Mark) -> Bool {
   match self {
-    :wound(pole, _, _) => pole == mark.name.short()
+    :wound(pole, _, _) | :changed_side(pole, _, _) => pole == mark.name.short()
+    :reversed => false
     :cancelled(name) | :uncovered(name) | :added(name) | :removed(name) => name == mark.name
     :reordered(name, _) | :moved(name) => name == mark.name
   }
+}
+
+// A crossing is logged even if it makes no jump, and so is reversing the line.
+fn Cause.is_always_logged(self) -> Bool {
+  self is :wound(_, _, _) | :changed_side(_, _, _) | :reversed
 }
 
 // Says that each of these marks is just as it was before, or else that one of the causes names it.
@@ -44,18 +53,30 @@ pub spec fn total_change(jumps: [Jump]) -> Ratio {
 // A moment at which the integral had a value.
 pub type Snapshot {
   pub readonly function: Rational,
-  pub readonly path: List<Point>,
+  pub readonly course: Course,
   pub readonly value: Value,
 }
   claim identical(@function, Rational(@function.marks))
-  claim @value.ratio().is_same(residue_sum(@function.poles, @path))
+  claim @value.ratio().is_same(@course.sum(@function.poles, @function.marks))
 
-pub fn Snapshot.new(function: Rational, path: [Point], value: Value) -> Snapshot {
+pub fn Snapshot.new(function: Rational, course: Course, value: Value) -> Snapshot {
   proved require identical(function, Rational(function.marks))
-  proved require value.ratio().is_same(residue_sum(function.poles, path))
+  proved require value.ratio().is_same(course.sum(function.poles, function.marks))
 
-  Snapshot { function, path, value }
+  Snapshot { function, course, value }
 }
+
+fn Snapshot.level(self, at: Point) -> Int { @course.level(@function.marks, at) }
+
+fn Snapshot.crossing(self, pole: Str, from: Int, to: Int) -> Cause {
+  if @course is :line(_) { :changed_side(pole, from, to) } else { :wound(pole, from, to) }
+}
+
+fn is_line_reversed(before: Snapshot, after: Snapshot) -> Bool {
+  before.course is :line(was) and after.course is :line(now) and was.is_reversed != now.is_reversed
+}
+
+pub fn is_same_kind(one: Course, other: Course) -> Bool { (one is :line(_)) == (other is :line(_)) }
 
 pub type JumpLog {
   // The newest is last. `count` includes those that are no longer kept.
@@ -81,6 +102,8 @@ pub spec fn JumpLog.continues(self, earlier: JumpLog, now: Snapshot) -> Bool {
 }
 
 pub fn JumpLog.record(edit self, now: Snapshot) {
+  proved require if @latest is some(before) { is_same_kind(before.course, now.course) }
+
   claim @continues(old self, now)
 
   // Moving the path never changes the value without a word in the log.
@@ -107,26 +130,27 @@ pub fn JumpLog.clear(edit self) {
 }
 
 fn jumps_between(before: Snapshot, after: Snapshot) -> List<Jump> {
-  spec is_same_function = before.function.marks == after.function.marks
+  spec is_shared_out =
+    before.function.marks == after.function.marks and not is_line_reversed(before, after)
   spec difference = after.value.ratio().minus(before.value.ratio())
-  claim if is_same_function {
-    are_crossings(result, after.function.poles, before.path, after.path)
-  }
+  claim if is_shared_out { are_crossings(result, after.function.poles, before, after) }
 
   // A new function gets one entry if a pole has crossed the path, or if something else has happened
   // and the value has changed. That entry has every cause, and the whole change. Sliding a mark
-  // about changes the value smoothly, so by itself that gets no entry.
+  // about changes the value smoothly, so by itself that gets no entry. Reversing the line always
+  // gets one.
   spec is_due = any cause: Cause {
     happened(cause, before, after)
       and cause is not :moved(_)
-      and (cause is :wound(_, _, _) or not difference.top.is_zero())
+      and (cause is :wound(_, _, _) | :changed_side(_, _, _) | :reversed
+        or not difference.top.is_zero())
   }
 
-  claim if not is_same_function {
+  claim if not is_shared_out {
     result.size == if is_due { 1 } else { 0 }
   }
 
-  claim if not is_same_function and result is [jump] {
+  claim if not is_shared_out and result is [jump] {
     jump.change.ratio().is_same(difference)
       and every cause: Cause { jump.causes.has(cause) == happened(cause, before, after) }
   }
@@ -135,11 +159,24 @@ fn jumps_between(before: Snapshot, after: Snapshot) -> List<Jump> {
   claim every jump in result { account_for(jump.causes, after.function.marks, before) }
 
   // Unless a mark has changed and nothing is logged, the jumps add up to the change in value.
-  claim if is_same_function or not result.is_empty() { total_change(result).is_same(difference) }
+  claim if is_same_kind(before.course, after.course)
+      and (before.function.marks == after.function.marks or not result.is_empty()) {
+    total_change(result).is_same(difference)
+  }
 
-  if before.function.marks == after.function.marks {
-    found = crossings(after.function.poles, before.path, after.path)
-    proof crossings_explain_the_change(found, before, after)
+  // Moving the arc to the other side logs nothing.
+  claim if before.function.marks == after.function.marks
+      and before.course is :line(was)
+      and after.course == :line(was.with_other_arc()) {
+    result.is_empty()
+  }
+
+  if before.function.marks == after.function.marks and not is_line_reversed(before, after) {
+    found = crossings(after.function.poles, before, after)
+    if is_same_kind(before.course, after.course) {
+      proof crossings_explain_the_change(found, before, after)
+    }
+
     return found
   }
 
@@ -149,34 +186,34 @@ fn jumps_between(before: Snapshot, after: Snapshot) -> List<Jump> {
   change = after.value.minus(before.value)
   proof ratio.only_zero_is_the_same_as_zero(change.ratio(), difference)
   prove happened(leading, before, after)
-  if change.times_pi.is_zero() and not causes.any(cause => cause is :wound(_, _, _)) { return [] }
+  if change.times_pi.is_zero() and not causes.any(cause => cause.is_always_logged()) { return [] }
   [Jump { causes, change }]
 }
 
-// Each pole whose winding number has changed gets one entry, and no other pole gets any. Its size
-// is 2πi times the change in winding number times the residue.
-pub spec fn are_crossings(jumps: [Jump], poles: [Pole], before: [Point], after: [Point]) -> Bool {
-  crossed = poles.filter(pole => turns(before, pole.at) != turns(after, pole.at))
+// Each pole whose winding number or side has changed gets one entry, and no other pole gets any.
+// Its size is πi times the change in half turns times the residue.
+pub spec fn are_crossings(jumps: [Jump], poles: [Pole], before: Snapshot, after: Snapshot) -> Bool {
+  crossed = poles.filter(pole => before.level(pole.at) != after.level(pole.at))
   jumps.size == crossed.size and every i, pole in crossed {
-    jumps[i].causes is [:wound(name, from, to)]
-      and name == pole.name
-      and from == turns(before, pole.at)
-      and to == turns(after, pole.at)
-      and jumps[i].change.ratio() == share_of(pole, 2 * (to - from))
+    (from, to) = (before.level(pole.at), after.level(pole.at))
+    jumps[i].causes is [cause]
+      and cause == after.crossing(pole.name, from, to)
+      and jumps[i].change.ratio()
+        == share_of(pole, after.course.half_turns_per_level() * (to - from))
   }
 }
 
 // The jumps when just the path has moved, however far it has gone in one step.
-fn crossings(poles: [Pole], before: [Point], after: [Point]) -> List<Jump> {
+fn crossings(poles: [Pole], before: Snapshot, after: Snapshot) -> List<Jump> {
   claim are_crossings(result, poles, before, after)
 
   var found = List<Jump>()
   for pole in poles {
-    (from, to) = (winding_number(before, pole.at), winding_number(after, pole.at))
+    (from, to) = (before.level(pole.at), after.level(pole.at))
     if from == to { continue }
     found.push(Jump {
-      causes: [:wound(pole.name, from, to)],
-      change: contribution(pole, 2 * (to - from)),
+      causes: [after.crossing(pole.name, from, to)],
+      change: contribution(pole, after.course.half_turns_per_level() * (to - from)),
     })
   }
 
@@ -193,11 +230,12 @@ spec fn befell(cause: Cause, mark: Mark, before: Snapshot, after: Snapshot) -> B
   earlier = before.mark_named(mark.name) else return cause == :added(mark.name)
   (blew_up, blows_up) = (before.blows_up(earlier), after.blows_up(mark))
   match cause {
-    :wound(pole, from, to) => pole == mark.name.short()
+    :wound(pole, from, to) | :changed_side(pole, from, to) => pole == mark.name.short()
+      and (cause is :changed_side(_, _, _)) == (after.course is :line(_))
       and blew_up
       and blows_up
-      and from == turns(before.path, earlier.at)
-      and to == turns(after.path, mark.at)
+      and from == before.level(earlier.at)
+      and to == after.level(mark.at)
       and from != to
     :cancelled(name) => name == mark.name and blew_up and not blows_up
     :uncovered(name) => name == mark.name and blows_up and not blew_up
@@ -205,14 +243,15 @@ spec fn befell(cause: Cause, mark: Mark, before: Snapshot, after: Snapshot) -> B
     :moved(name) => name == mark.name
       and mark.at != earlier.at
       and blew_up == blows_up
-      and (not blows_up or turns(before.path, earlier.at) == turns(after.path, mark.at))
-    :added(_) | :removed(_) => false
+      and (not blows_up or before.level(earlier.at) == after.level(mark.at))
+    :added(_) | :removed(_) | :reversed => false
   }
 }
 
 // A mark is said to have moved only if it hasn't crossed the path, been cancelled or been
 // uncovered.
 pub spec fn happened(cause: Cause, before: Snapshot, after: Snapshot) -> Bool {
+  if cause == :reversed { return is_line_reversed(before, after) }
   if cause is :removed(name) {
     before.mark_named(name) is not none and after.mark_named(name) is none
   } else {
@@ -225,11 +264,14 @@ fn causes_between(before: Snapshot, after: Snapshot) -> List<Cause> {
   claim account_for(result, after.function.marks, before)
 
   var causes = List<Cause>()
+  if is_line_reversed(before, after) { causes.push(:reversed) }
   for i, mark in before.function.marks {
     invariant every cause: Cause {
-      causes.has(cause) == any seen in before.function.marks[..i] {
-        cause == :removed(seen.name) and after.mark_named(seen.name) is none
-      }
+      causes.has(cause)
+        == ((cause == :reversed and is_line_reversed(before, after))
+          or any seen in before.function.marks[..i] {
+            cause == :removed(seen.name) and after.mark_named(seen.name) is none
+          })
     }
 
     if after.mark_named(mark.name) is none { causes.push(:removed(mark.name)) }
@@ -251,8 +293,9 @@ fn causes_between(before: Snapshot, after: Snapshot) -> List<Cause> {
     }
 
     if earlier.order != mark.order { causes.push(:reordered(mark.name, mark.order)) }
-    match (before.winding_around(earlier), after.winding_around(mark)) {
-      (some(from), some(to)) if from != to => causes.push(:wound(mark.name.short(), from, to))
+    match (before.level_of(earlier), after.level_of(mark)) {
+      (some(from), some(to)) if from != to =>
+        causes.push(after.crossing(mark.name.short(), from, to))
       (some(_), none) => causes.push(:cancelled(mark.name))
       (none, some(_)) => causes.push(:uncovered(mark.name))
       else => if earlier.at != mark.at { causes.push(:moved(mark.name)) }
@@ -273,9 +316,9 @@ fn Snapshot.mark_named(self, name: Name) -> Mark? {
 }
 
 // This is none for a zero, and for a pole that's been cancelled.
-fn Snapshot.winding_around(self, mark: Mark) -> Int? {
-  claim if @blows_up(mark) { result == turns(@path, mark.at) } else { result is none }
+fn Snapshot.level_of(self, mark: Mark) -> Int? {
+  claim if @blows_up(mark) { result == @level(mark.at) } else { result is none }
 
   if mark.name.kind == :zero or power_at(@function.marks, mark.at) >= 0 { return none }
-  winding_number(@path, mark.at)
+  @level(mark.at)
 }

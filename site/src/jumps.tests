@@ -9,7 +9,7 @@ const pair: List<Mark> = [pole(0, 0, 1), pole(1, 0, -1)]
 
 fn snapshot(placed: [Mark], curve: Contour) -> Snapshot? {
   (function, path) = (Rational(placed), curve.path())
-  Snapshot(function, path, try Reading(function, path).value())
+  Snapshot(function, :closed(path), try Reading(function, path).value())
 }
 
 fn log_of(scenes: [(List<Mark>, Contour)]) -> JumpLog {

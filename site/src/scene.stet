@@ -2,13 +2,21 @@
 import ./contour { Contour }
 import ./experiments { Experiment }
 import ./grid { Point, nearest_on_board }
+import ./line { Line }
 import ./marks { Kind, Mark, Name, most_of_a_kind }
 
 // A new mark is put more than this many grid steps from the path and the other marks.
 const elbow_room = 500
 
-// `experiment` is the one that this scene began as.
-pub data Scene { marks: List<Mark>, contour: Contour, experiment: Experiment = :jump }
+// `experiment` is the one that this scene began as. The path is either the contour or the line, and
+// the other is kept as it was.
+pub data Scene {
+  marks: List<Mark>,
+  contour: Contour,
+  experiment: Experiment = :jump,
+  line: Line = Line {},
+  is_on_line: Bool = false,
+}
 
 // Something that can be picked up.
 pub type Piece = mark(Name) | handle(Size) | path

@@ -64,7 +64,7 @@ fn Session.look(edit self) {
     drawn = Rational(now.marks)
     value = Reading(drawn, now.path).value() else panic("no pole is too close")
     expect shown_value(@tab) == "= {notation.briefly(value)}"
-    @log.record(Snapshot(drawn, now.path, value))
+    @log.record(Snapshot(drawn, :closed(now.path), value))
   } else {
     expect shown_value(@tab) == "withheld" and @tab.count(css(".readout dd, .routes .trail")) == 0
   }

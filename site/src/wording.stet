@@ -46,6 +46,8 @@ fn cause(what: Cause) -> Text {
   match what {
     :wound(pole, from, to) =>
       "Pole {pole}: winding {notation.signed(from)} → {notation.signed(to)}."
+    :changed_side(pole, from, to) => "Pole {pole}: {side(from)} → {side(to)}."
+    :reversed => "The line was reversed."
     :cancelled(name) => "{subject(name)} was cancelled."
     :uncovered(name) => "{subject(name)} is no longer cancelled."
     :added(name) => "{subject(name)} was added."
@@ -53,6 +55,10 @@ fn cause(what: Cause) -> Text {
     :reordered(name, order) => "{subject(name)} now has order {order}."
     :moved(name) => "{subject(name)} was moved."
   }
+}
+
+fn side(level: Int) -> Str {
+  if level > 0 { "above" } else if level < 0 { "below" } else { "on the path" }
 }
 
 pub fn subject(name: Name) -> Text {

@@ -1,5 +1,7 @@
 part of jumps
 
+spec fn Snapshot.sum(self, poles: [Pole]) -> Ratio { @course.sum(poles, @function.marks) }
+
 proof fn shares_subtract(pole: Pole, from: Int, to: Int) {
   claim share_of(pole, to - from).is_same(share_of(pole, to).minus(share_of(pole, from)))
 
@@ -29,10 +31,10 @@ proof fn the_last_pole_has_the_last_jump(
   jumps: [Jump],
   others: [Pole],
   last: Pole,
-  before: [Point],
-  after: [Point],
+  before: Snapshot,
+  after: Snapshot,
 ) {
-  spec gained = turns(after, last.at) - turns(before, last.at)
+  spec gained = after.level(last.at) - before.level(last.at)
 
   require are_crossings(jumps, others + [last], before, after)
 
@@ -41,29 +43,30 @@ proof fn the_last_pole_has_the_last_jump(
   } else {
     not jumps.is_empty()
       and are_crossings(jumps[..jumps.size - 1], others, before, after)
-      and total_change(jumps)
-        == total_change(jumps[..jumps.size - 1]).plus(share_of(last, 2 * gained))
+      and total_change(jumps) == total_change(jumps[..jumps.size - 1])
+        .plus(share_of(last, after.course.half_turns_per_level() * gained))
   }
 }
 
-proof fn crossings_add_up(jumps: [Jump], poles: [Pole], before: [Point], after: [Point]) {
+proof fn crossings_add_up(jumps: [Jump], poles: [Pole], before: Snapshot, after: Snapshot) {
+  require before.course.half_turns_per_level() == after.course.half_turns_per_level()
   require are_crossings(jumps, poles, before, after)
-  claim total_change(jumps).is_same(residue_sum(poles, after).minus(residue_sum(poles, before)))
+  claim total_change(jumps).is_same(after.sum(poles).minus(before.sum(poles)))
   decreases poles.size
 
   if poles.last() is some(last) {
     others = poles[..poles.size - 1]
-    (from, to) = (turns(before, last.at), turns(after, last.at))
+    (from, to) = (before.level(last.at), after.level(last.at))
     earlier = if from == to { jumps } else { jumps[..jumps.size - 1] }
     the_last_pole_has_the_last_jump(jumps, others, last, before, after)
     crossings_add_up(earlier, others, before, after)
     one_more_pole(
       total_change(earlier),
-      residue_sum(others, before),
-      residue_sum(others, after),
+      before.sum(others),
+      after.sum(others),
       last,
-      2 * from,
-      2 * to,
+      after.course.half_turns_per_level() * from,
+      after.course.half_turns_per_level() * to,
     )
   }
 }
@@ -72,14 +75,15 @@ proof fn crossings_explain_the_change(jumps: [Jump], before: Snapshot, after: Sn
   spec poles = after.function.poles
 
   require before.function.marks == after.function.marks
-  require are_crossings(jumps, poles, before.path, after.path)
+  require before.course.half_turns_per_level() == after.course.half_turns_per_level()
+  require are_crossings(jumps, poles, before, after)
 
   claim total_change(jumps).is_same(after.value.ratio().minus(before.value.ratio()))
 
-  (from, to) = (residue_sum(poles, before.path), residue_sum(poles, after.path))
+  (from, to) = (before.sum(poles), after.sum(poles))
   (was, now) = (before.value.ratio(), after.value.ratio())
   prove before.function.poles == poles
-  crossings_add_up(jumps, poles, before.path, after.path)
+  crossings_add_up(jumps, poles, before, after)
   ratio.same_terms_have_the_same_sum(to, from.negated(), now, was.negated())
   ratio.sameness_carries_over(total_change(jumps), to.minus(from), now.minus(was))
 }
