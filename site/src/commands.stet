@@ -55,7 +55,7 @@ pub fn run(command: Command) {
     :add_pole => add(:pole)
     :add_zero => add(:zero)
     :draw => if pen.is_on { pen.put_down() } else { pen.pick_up() }
-    :reverse => bench.commit(Scene { ..bench.scene, contour: bench.scene.contour.reversed() })
+    :reverse => bench.commit(bench.scene.reversed())
     :walk => walk.start_or_stop()
     :add_handle => add_handle()
     :corner => switch_corner()

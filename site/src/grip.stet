@@ -12,15 +12,18 @@ const magnet_steps = 140
 pub data Grip {
   // The scene at the press. If that was on the bare curve, this has a new handle there.
   scene: Scene,
-  piece: Piece,
+  piece: Piece?,
   pressed_at: Point,
 }
 
 // `reach` is how far from a piece a press can be and still take it. A press that's near nothing
-// takes the whole path.
+// takes the whole path, or nothing if that's the real line.
 pub fn Grip.new(start: Scene, at: Point, reach: Int, selected: Piece?) -> Grip {
+  claim if start.is_on_line { result.scene == start }
+
   var grip = Grip { scene: start, piece: :path, pressed_at: at }
   if nearest_piece(start, at, reach, selected) is some(piece) { return Grip { ..grip, piece } }
+  if start.is_on_line { return Grip { ..grip, piece: none } }
 
   spot = start.contour.nearest_spot(at)
   if spot.at.is_within(reach, at) and grip.scene.contour.add_handle(spot) is some(index) {
@@ -35,15 +38,20 @@ fn nearest_piece(among: Scene, at: Point, reach: Int, selected: Piece?) -> Piece
   var places: List<(Piece, Point)> =
     among.marks.reversed().map(mark => (Piece.mark(mark.name), mark.at))
   for index, handle in among.contour.handles { places.push((:handle(index), handle.at)) }
-  places.retain(((_, place)) => place.is_within(reach, at))
+  places.retain(
+    ((piece, place)) => place.is_within(reach, at) and among.place_of(piece) is not none
+  )
   (try places.min_by(((piece, place)) => (place.squared_distance(at), selected != piece))).0
 }
 
 // The scene with the pointer at `to`. It's worked out from the press, so errors can't build up.
 pub fn Grip.pulled(self, to: Point) -> Scene {
+  claim if @scene.is_on_line { result.contour == @scene.contour }
+
+  piece = @piece else return @scene
   var moved = @scene
-  moved.move_by(@piece, to.x - @pressed_at.x, to.y - @pressed_at.y)
-  if @piece is :mark(name) {
+  moved.move_by(piece, to.x - @pressed_at.x, to.y - @pressed_at.y)
+  if piece is :mark(name) {
     others = @scene.marks.filter(mark => mark.name != name)
     moved.change_mark(name, mark => Mark { ..mark, at: landing(mark.at, others) })
   }

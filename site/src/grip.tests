@@ -29,3 +29,10 @@ test "of two marks at one place, a press takes the selected one" {
     expect Grip(stacked, point(0, 0), 150, :mark(mark.name)).piece == :mark(mark.name)
   }
 }
+
+test "on the real line, a press takes a mark or nothing" {
+  on_line = Scene { ..start, is_on_line: true }
+  missed = Grip(on_line, each(point(0, 1), point(-0.7, 0.7), point(3, 0)), 150, none)
+  expect missed.piece is none and missed.pulled(point(2, 1)) == on_line
+  expect Grip(on_line, point(2, 2), 150, none).pulled(point(1, 0)).marks[1].at == point(1, 0)
+}

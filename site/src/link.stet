@@ -1,8 +1,11 @@
 // Writes a scene as text for a link, such as "p.0.0.0.1_s.900.0_c.0.900_s.-900.0_r_twice".
 // That's its poles and zeros, its smooth and corner handles, "r" for reversed, and its experiment.
+// A pole's choice comes after its order, as in "p.0.0.0.1.plus". "line" turns the switch on, and
+// "below" and "leftward" are the line's arc and direction.
 import ./contour { Contour, Handles }
 import ./experiments { Experiment }
 import ./grid { Coordinate, Point }
+import ./line { Choice, Line }
 import ./marks { Index, Mark, Name, Order }
 import ./scene { Scene }
 import ./spline { Handle }
@@ -11,7 +14,9 @@ pub fn encode(shown: Scene) -> Text {
   var words = List<Text>()
   for mark in shown.marks {
     letter = if mark.name.kind == :pole { "p" } else { "z" }
-    words.push("{letter}.{mark.name.index}.{mark.at.x}.{mark.at.y}.{mark.order}")
+    choice = shown.line.choices[mark.name.index]
+    ending = if mark.name.kind == :pole and choice != :unset { ".{choice.name}" } else { "" }
+    words.push("{letter}.{mark.name.index}.{mark.at.x}.{mark.at.y}.{mark.order}{ending}")
   }
 
   for handle in shown.contour.handles {
@@ -19,6 +24,9 @@ pub fn encode(shown: Scene) -> Text {
   }
 
   if shown.contour.is_reversed { words.push("r") }
+  if shown.is_on_line { words.push("line") }
+  if shown.line.arc == :below { words.push("below") }
+  if shown.line.is_reversed { words.push("leftward") }
 
   // This goes last, so that a link that's been cut short can't pass for another scene.
   words.push(shown.experiment.name)
@@ -36,9 +44,11 @@ pub fn decode(text: Str) -> Scene? {
 
   (rest, some(title)) = text.cut_last('_') else return none
   var placed = List<Mark>(), handles = List<Handle>(), is_reversed = false
+  var along = Line {}, is_on_line = false
   for word in rest.split('_') {
-    match word.split('.').list() {
-      [letter, index, x, y, order] if letter is "p" | "z" => {
+    parts = word.split('.').list()
+    match parts {
+      [letter, index, x, y, order, ..] if letter is "p" | "z" => {
         name = Name {
           kind: if letter == "p" { :pole } else { :zero },
           index: try Index.of(try index.to_int()),
@@ -46,10 +56,18 @@ pub fn decode(text: Str) -> Scene? {
 
         if placed.any(mark => mark.name == name) { return none }
         placed.push(Mark { name, at: try place(x, y), order: try Order.of(try order.to_int()) })
+        match parts[5..] {
+          [] => {}
+          [choice] if name.kind == :pole => along.choices[name.index] = try Choice.from_name(choice)
+          else => return none
+        }
       }
       [letter, x, y] if letter is "s" | "c" =>
         handles.push(Handle { at: try place(x, y), is_corner: letter == "c" })
       ["r"] => is_reversed = true
+      ["line"] => is_on_line = true
+      ["below"] => along.arc = :below
+      ["leftward"] => along.is_reversed = true
       else => return none
     }
   }
@@ -58,6 +76,8 @@ pub fn decode(text: Str) -> Scene? {
     experiment: try Experiment.from_name(title),
     marks: placed,
     contour: Contour { handles: try Handles.of(handles), is_reversed },
+    line: along,
+    is_on_line,
   }
 }
 

@@ -23,8 +23,9 @@ pub type Piece = mark(Name) | handle(Size) | path
 
 pub fn Scene.mark(self, name: Name) -> Mark? { @marks.first_where(mark => mark.name == name) }
 
-// The path as a whole is wherever its first handle is.
+// The path as a whole is wherever its first handle is. While the line is on, only marks are there.
 pub fn Scene.place_of(self, piece: Piece) -> Point? {
+  if @is_on_line and piece is not :mark(_) { return none }
   match piece {
     :mark(name) => @mark(name)?.at
     :handle(index) => @contour.handles.get(index)?.at
@@ -33,6 +34,8 @@ pub fn Scene.place_of(self, piece: Piece) -> Point? {
 }
 
 pub fn Scene.move_by(edit self, piece: Piece, right: Int, up: Int) {
+  claim if @is_on_line { @contour == old @contour }
+
   from = @place_of(piece) else return
   to = nearest_on_board(from.x + right, from.y + up)
   match piece {
@@ -51,11 +54,24 @@ pub fn Scene.can_remove(self, piece: Piece) -> Bool {
 }
 
 pub fn Scene.remove(edit self, piece: Piece) {
+  claim if @is_on_line { @contour == old @contour }
+
+  if @place_of(piece) is none { return }
   match piece {
-    :mark(name) => @marks.retain(mark => mark.name != name)
+    :mark(name) => {
+      @marks.retain(mark => mark.name != name)
+      if name.kind == :pole { @line.choices[name.index] = :unset }
+    }
     :handle(index) => @contour.remove_handle(index)
     :path => {}
   }
+}
+
+pub fn Scene.reversed(self) -> Scene {
+  claim if @is_on_line { result.contour == @contour }
+
+  if @is_on_line { return Scene { ..self, line: @line.reversed() } }
+  Scene { ..self, contour: @contour.reversed() }
 }
 
 // The first name that isn't in use, or none if there's no room for another mark of this kind.
@@ -74,7 +90,8 @@ pub fn Scene.free_name(self, kind: Kind) -> Name? {
 
 // A place for a new mark: near the origin, and with nothing else there if that's possible.
 pub fn Scene.free_place(self) -> Point {
-  taken = @marks.map(mark => mark.at) + @contour.path()
+  axis = List.filled_by(13, i => Point { x: 500 * i - 3000, y: 0 })
+  taken = @marks.map(mark => mark.at) + if @is_on_line { axis } else { @contour.path() }
   var places = List<Point>()
   for x in -3000..=3000 by 500 {
     for y in -2000..=2000 by 500 { places.push(Point { x, y }) }
