@@ -12,7 +12,7 @@ main {
 
 .stage, .results { display: grid; grid-template-columns: minmax(0, 1fr); gap: 10px; }
 .stage { position: sticky; top: 10px; align-self: start; }
-.results { grid-template-rows: auto auto auto 1fr; }
+.results { grid-template-rows: auto auto auto auto 1fr; }
 .pair { display: grid; grid-template-columns: repeat(auto-fit, minmax(210px, 1fr)); gap: 10px; }
 .ledger { padding-block: 2px; }
 

@@ -2,11 +2,13 @@ import site
 import widgets/toasts { ToastList }
 import widgets/tooltips { Tooltips }
 
+import ./bench
 import ./commands
 import ./help { HelpButton }
 import ./inspector { Inspector }
 import ./jump_list { JumpList }
 import ./lesson { Lesson, LessonPicker }
+import ./line_panel { LinePanel }
 import ./plane { Plane }
 import ./pole_table { PoleTable }
 import ./readout { Readout }
@@ -33,12 +35,13 @@ view Page() {
         <Inspector/>
       </div>
       <div class="results">
+        <LinePanel/>
         <Readout/>
         <div class="panel ledger"><PoleTable/></div>
         <StripChart/>
         <div class="pair">
           <JumpList/>
-          <RoutePlot/>
+          if not bench.is_on_line { <RoutePlot/> }
         </div>
       </div>
     </main>

@@ -24,6 +24,7 @@ pub live can_undo = @history.can_undo()
 pub live can_redo = @history.can_redo()
 
 pub live scene = @sheet.scene
+pub live is_on_line = @scene.is_on_line
 pub live function = @sheet.function
 pub live path = @sheet.path
 pub live reading = @sheet.reading
@@ -40,6 +41,7 @@ pub fn clear_log() { @sheet.clear_log() }
 pub fn commit(next: Scene) {
   if @is_held or next == @scene { return }
   @history.record(@scene)
+  if @selected is some(piece) and next.place_of(piece) is none { @selected = none }
   show(next)
 }
 
@@ -83,6 +85,7 @@ fn restore(other: Scene) {
 
 fn show(next: Scene) {
   if next.experiment != @scene.experiment { return start_afresh(next) }
+  if next.is_on_line != @is_on_line { @recent = Tape() }
   @sheet.show(next)
   chart_value()
 }

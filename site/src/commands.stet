@@ -15,6 +15,8 @@ pub table Command | label: Str                         | keys: Keys {
   draw            | "Draw a path"                      | "d"
   reverse         | "Reverse"                          | "r"
   walk            | "Walk it"                          | "w"
+  real_line       | "Turn the real line on or off"     | "l"
+  move_arc        | "Move the arc to the other side"   | "a"
   add_handle      | "Add a handle after this one"      | "h"
   corner          | "Switch between corner and smooth" | "c"
   remove          | "Remove"                           | "delete"
@@ -44,7 +46,9 @@ pub fn is_available(command: Command) -> Bool {
     :remove => bench.selected is some(piece) and bench.scene.can_remove(piece)
     :undo => bench.can_undo
     :redo => bench.can_redo
-    :draw | :reverse | :walk | :cancel => true
+    :draw | :walk => not bench.is_on_line
+    :move_arc => bench.is_on_line
+    :reverse | :real_line | :cancel => true
   }
 }
 
@@ -57,6 +61,8 @@ pub fn run(command: Command) {
     :draw => if pen.is_on { pen.put_down() } else { pen.pick_up() }
     :reverse => bench.commit(bench.scene.reversed())
     :walk => walk.start_or_stop()
+    :real_line => bench.commit(Scene { ..bench.scene, is_on_line: not bench.is_on_line })
+    :move_arc => bench.commit(Scene { ..bench.scene, line: bench.scene.line.with_other_arc() })
     :add_handle => add_handle()
     :corner => switch_corner()
     :remove => remove_selected()

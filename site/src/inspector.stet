@@ -31,6 +31,9 @@ pub view Inspector() {
         <Remove/>
       }
       _ if pen.is_on => <p>"Draw a loop on the plane, in one stroke. It closes when you let go."</p>
+      _ if bench.is_on_line => {
+        <p class="muted">"The path is the whole real axis. Move a pole or a zero."</p>
+      }
       else => {
         <p class="muted">
           "Pull the path to bend it, drag the background to slide it, or move a pole or a zero."

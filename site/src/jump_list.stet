@@ -13,7 +13,13 @@ pub view JumpList() {
     </header>
     <div class="entries" role="log" tabindex="0" aria-labelledby="jumps-title">
       if bench.jump_count == 0 {
-        <p class="muted">"No jumps yet. Pull the path across a pole."</p>
+        <p class="muted">
+          if bench.is_on_line {
+            "No jumps yet. Move a pole to the other side of the line."
+          } else {
+            "No jumps yet. Pull the path across a pole."
+          }
+        </p>
       }
       <ol style.padding-inline-start="{max(@digits, 2) + 1}.5ch">
         for age, jump in bench.jumps.reversed() key bench.jump_count - age {

@@ -18,6 +18,7 @@ svg {
 }
 
 .curve, .knob, .marker, .halo { outline: none; cursor: grab; }
+svg.on-line { cursor: default; }
 svg.dragging, svg.dragging * { cursor: grabbing; }
 
 svg.sketching, svg.sketching * { cursor: crosshair; }
@@ -30,13 +31,15 @@ svg.sketching, svg.sketching * { cursor: crosshair; }
 .axes .axis { stroke: #ffffff55; }
 .axes text { fill: #ffffffa0; font: 14px var(--font-math); }
 
-.curve polygon { fill: none; stroke-linejoin: round; vector-effect: non-scaling-stroke; }
-.curve { color: white; }
-.curve.withheld { color: var(--alarm); }
+.curve polygon, .real-line polyline { fill: none; stroke-linejoin: round; vector-effect: non-scaling-stroke; }
+.curve, .real-line { color: white; }
+.withheld { color: var(--alarm); }
 .casing { stroke: #0007; stroke-width: 6; }
 .line { stroke: currentColor; stroke-width: 2.5; }
 .selected .line { stroke-width: 3.5; }
 .arrow { fill: currentColor; }
+.arc { stroke-dasharray: 7 6; }
+.caption { fill: currentColor; font: italic 16px var(--font-math); text-anchor: end; }
 
 .knob rect { fill: var(--night); stroke: white; stroke-width: 2.5; }
 .knob.selected rect, .knob:hover rect { fill: white; }
@@ -73,5 +76,5 @@ svg.sketching, svg.sketching * { cursor: crosshair; }
 /* On a small screen the plane shrinks, so its symbols are drawn larger to make up for it. */
 @container (width < 520px) {
   .symbol { scale: 1.6; }
-  .axes text { font-size: 22px; }
+  .axes text, .caption { font-size: 22px; }
 }

@@ -1,9 +1,11 @@
 // The picture of the complex plane.
+import ./arc { Figure }
 import ./backdrop { Backdrop }
 import ./bench
 import ./clearance
 import ./commands
-import ./drawing { height, unit, width }
+import ./detours
+import ./drawing { Arrow, height, unit, width }
 import ./grid { Point }
 import ./inspector
 import ./marks { Mark, names_at, power_at }
@@ -28,6 +30,7 @@ pub view Plane() {
       aria-label="The complex plane"
       tabindex="-1"
       class.sketching={pen.is_on}
+      class.on-line={bench.is_on_line}
       class.dragging={bench.is_held}
       on.pointerdown={pointer.down(event)}
       on.pointermove={pointer.move(event)}
@@ -38,12 +41,16 @@ pub view Plane() {
       on.keydown={commands.nudge(event)}
       on.keydown.enter.prevent={inspector.focus_fields()}
     >
-      <Shade/>
-      <Axes/>
-      <Curve/>
-      <Walker/>
-      for index, handle in bench.scene.contour.handles key index {
-        <Knob index={index} handle={handle}/>
+      if bench.is_on_line {
+        <RealLine/>
+      } else {
+        <Shade inside={@points}/>
+        <Axes/>
+        <Curve/>
+        <Walker/>
+        for index, handle in bench.scene.contour.handles key index {
+          <Knob index={index} handle={handle}/>
+        }
       }
       for term in bench.reading.terms key term.pole.name { <Halo term={term}/> }
       for mark in bench.scene.marks key mark.name.full() { <Marker mark={mark}/> }
@@ -55,10 +62,10 @@ pub view Plane() {
 }
 
 // Dims the places that the path doesn't wind around. SVG's "nonzero" rule is just that test.
-view Shade() {
+view Shade(inside: Str) {
   <mask id="outside">
     <rect x="-50%" y="-50%" width="100%" height="100%" fill="white"/>
-    <polygon points={@points} fill="black" fill-rule="nonzero"/>
+    <polygon points={inside} fill="black" fill-rule="nonzero"/>
   </mask>
   <rect class="shade" x="-50%" y="-50%" width="100%" height="100%" mask="url(#outside)"/>
 }
@@ -93,15 +100,43 @@ view Curve() {
   >
     <polygon class="casing" points={@points}/>
     <polygon class="line" points={@points}/>
-    for i, arrow in drawing.arrows(bench.scene.contour) key i {
-      <g
-        class="arrow"
-        transform="translate({drawing.x(arrow.at)} {drawing.y(arrow.at)}) rotate({arrow.degrees})"
-      >
-        <path class="symbol" d="M8 0 L-6 -7 L-3 0 L-6 7Z"/>
-      </g>
-    }
+    <Arrowheads arrows={drawing.arrows(bench.scene.contour)}/>
   </Selectable>
+}
+
+view RealLine() {
+  live along = bench.scene.line
+  live figure = Figure(detours.obstacles(bench.function, @along), @along)
+  live far = @along.arc.turn * -2 * height.to_int_clamped()
+
+  // The arc is really at infinity, so all of its half of the plane is inside.
+  <Shade inside="{-width},{@far} {-width},0 {drawing.points(@figure.line)} {width},0 {width},{@far}"/>
+  <Axes/>
+  <g
+    class="real-line"
+    class.withheld={bench.reading.value() is none}
+    role="img"
+    aria-label="The real line, closed by an infinite arc {@along.arc.name}"
+  >
+    <polyline class="casing" points={drawing.points(@figure.line + @figure.arc)}/>
+    <polyline class="line" points={drawing.points(@figure.line)}/>
+    <polyline class="line arc" points={drawing.points(@figure.arc)}/>
+    <Arrowheads arrows={@figure.arrows}/>
+    <text class="caption" x="-14" y={F64(@along.arc.turn) * (28.0 - height / 2.0)} dy="0.3em">
+      "arc at ∞"
+    </text>
+  </g>
+}
+
+view Arrowheads(arrows: [Arrow]) {
+  for i, arrow in arrows key i {
+    <g
+      class="arrow"
+      transform="translate({drawing.x(arrow.at)} {drawing.y(arrow.at)}) rotate({arrow.degrees})"
+    >
+      <path class="symbol" d="M8 0 L-6 -7 L-3 0 L-6 7Z"/>
+    </g>
+  }
 }
 
 // The zone that the path has to keep out of, with the pole's name and winding number.
@@ -116,7 +151,10 @@ view Halo(term: Term) {
     // A new key starts the ripple again, so it plays whenever the winding number changes.
     if term.winding is :whole(count) { <circle class="ripple" key={count} r="12"/> }
     <circle class="glow" r="22"/>
-    <circle class="zone" r={drawing.length(clearance.radius)}/>
+    // The line needn't keep its distance from a pole whose choice says how to pass it.
+    if not (bench.is_on_line and term.pole.at.y == 0 and term.half_turns() is not none) {
+      <circle class="zone" r={drawing.length(clearance.radius)}/>
+    }
     <Label at={term.pole.at}>
       {term.pole.name}
       if term.winding is :whole(count) and count != 0 {

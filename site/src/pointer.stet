@@ -73,6 +73,13 @@ fn press_by(event: PointerEvent) -> Press? {
   if @press?.pointer_id == event.id { @press } else { none }
 }
 
+// An undo or a link can bring the real line too, even in the middle of a stroke.
+task put_pen_down_for_the_line {
+  run while bench.is_on_line and pen.is_on
+
+  cancel()
+}
+
 // A button that's let go in another window is never reported.
 task cancel_on_blur {
   loop {

@@ -1,5 +1,5 @@
 // What page tests do to the plane and read from it. Places are as they're written on the axes.
-import test_tabs { BrowserTab, css }
+import test_tabs { BrowserTab, css, role }
 
 import ./complex { Complex }
 
@@ -29,6 +29,8 @@ pub fn windings(tab: BrowserTab) -> List<Text> { tab.texts(css("tbody tr > :nth-
 pub const first_value = "= (2 + 4i)π/5"
 
 pub fn logged(tab: BrowserTab) -> List<Text> { tab.texts(css(".jumps li")) }
+
+pub fn flip_switch(tab: BrowserTab) { tab.click(role(:switch)) }
 
 pub fn drawn_path(tab: BrowserTab) -> Text { tab.attribute(css(".curve .line"), "points") else "" }
 

@@ -35,6 +35,12 @@ task advance {
   @progress = none
 }
 
+task stop_for_the_line {
+  run while bench.is_on_line
+
+  @progress = none
+}
+
 pub view Walker() {
   edges = @edges_walked else return
   at = bench.path[edges % bench.path.size]
