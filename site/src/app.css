@@ -10,9 +10,10 @@ main {
   gap: 20px;
 }
 
-.stage, .results { display: grid; grid-template-columns: minmax(0, 1fr); gap: 10px; }
+.stage { display: grid; grid-template-columns: minmax(0, 1fr); gap: 10px; }
 .stage { position: sticky; top: 10px; align-self: start; }
-.results { grid-template-rows: auto auto auto auto 1fr; }
+.results { display: flex; flex-direction: column; gap: 8px; }
+.results > :last-child { flex: auto; }
 .pair { display: grid; grid-template-columns: repeat(auto-fit, minmax(210px, 1fr)); gap: 10px; }
 .ledger { padding-block: 2px; }
 

@@ -38,10 +38,10 @@ view Page() {
         <LinePanel/>
         <Readout/>
         <div class="panel ledger"><PoleTable/></div>
-        <StripChart/>
+        if not bench.is_on_line { <StripChart/> }
         <div class="pair">
           <JumpList/>
-          if not bench.is_on_line { <RoutePlot/> }
+          if bench.is_on_line { <StripChart/> } else { <RoutePlot/> }
         </div>
       </div>
     </main>

@@ -3,7 +3,8 @@ import widgets/shortcuts { Keys }
 
 import ./bench
 import ./grip { snap_steps }
-import ./marks { Kind, Mark, Name, Order }
+import ./line { Choice }
+import ./marks { Index, Kind, Mark, Name, Order }
 import ./pen
 import ./pointer
 import ./scene { Piece, Scene }
@@ -132,5 +133,11 @@ pub fn move(piece: Piece, right: Int, up: Int) {
 pub fn set_order(name: Name, order: Order) {
   var next = copy bench.scene
   next.change_mark(name, mark => Mark { ..mark, order })
+  bench.commit(next)
+}
+
+pub fn choose(pole: Index, choice: Choice) {
+  var next = copy bench.scene
+  next.line.choices[pole] = choice
   bench.commit(next)
 }

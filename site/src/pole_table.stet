@@ -33,11 +33,12 @@ fn row_for(term: Term) -> Row {
 }
 
 pub view PoleTable() {
+  live adds_title = if bench.is_on_line { "Adds to the loop" } else { "Adds 2πi·n·R" }
   live columns = [
     data_table.column("pole", "Pole", sortable: false),
     data_table.column("winding", "Winding n", sortable: false),
     data_table.column("residue", "Residue R", sortable: false, numeric: true),
-    data_table.column("adds", "Adds 2πi·n·R", sortable: false, numeric: true),
+    data_table.column("adds", @adds_title, sortable: false, numeric: true),
   ]
   live rows = bench.reading.terms.map(row_for).sorted_by(row => row.pole)
   live table = data_table.table(@rows, row => row.pole, @columns)
@@ -47,7 +48,13 @@ pub view PoleTable() {
     label="Poles"
     class="poles"
     cards={false}
-    empty="This function has no poles, so every closed path gives 0."
+    empty={
+      if bench.is_on_line {
+        "This function has no poles."
+      } else {
+        "This function has no poles, so every closed path gives 0."
+      }
+    }
   >
     view cell(row, field) {
       match field {

@@ -1,10 +1,11 @@
 // The integral, and its value by each of the two methods.
 import ./bench
 import ./clearance
+import ./closing { falloff }
 import ./grid { steps_per_unit }
 import ./notation
 import ./quadrature { Integral }
-import ./reading { Value }
+import ./reading { Reasons, Value }
 import ./wording
 
 const compared_digits = 7
@@ -19,13 +20,14 @@ pub view Readout() {
         <output class="value withheld">"withheld"</output>
       }
     </div>
+    if bench.is_on_line { <Amounts/> }
     <div class="detail">
       match bench.reading.outcome {
         :found(by_residues, by_sampling) => <Comparison
           by_residues={by_residues}
           by_sampling={by_sampling}
         />
-        :withheld(why) => <Warning names={why.too_close}/>
+        :withheld(why) => <Warnings why={why}/>
       }
     </div>
   </section>
@@ -36,7 +38,7 @@ view Formula() {
   live below = notation.denominator(bench.function.factors)
 
   <div class="formula">
-    <span class="sign">"∮"</span>
+    if bench.is_on_line { <Limits/> } else { <span class="sign">"∮"</span> }
     <div class="fraction">
       <div class="above"><Product factors={@above}/></div>
       if not @below.is_empty() {
@@ -46,6 +48,41 @@ view Formula() {
     </div>
     <span>"dz"</span>
   </div>
+}
+
+view Limits() {
+  live is_reversed = bench.scene.line.is_reversed
+
+  <span class="sign">"∫"</span>
+  <span class="limits">
+    <span class="sr-only">"from"</span>
+    <span>
+      if @is_reversed { "∞" } else { "−∞" }
+    </span>
+    <span class="sr-only">"to"</span>
+    <span>
+      if @is_reversed { "−∞" } else { "∞" }
+    </span>
+  </span>
+}
+
+view Amounts() {
+  live parts = bench.reading.closing
+
+  <div class="amounts">
+    <Amount label="Loop, from residues" amount={@parts?.whole_loop}/>
+    <Amount label="Arc" amount={@parts?.arc}/>
+    <Amount label="Line = loop − arc" amount={bench.reading.value()}/>
+  </div>
+  if @parts is not none and falloff(bench.scene.marks) == 1 {
+    <p class="note">
+      "f falls off only like 1/z, so the line needs symmetric limits: ±L, as L grows."
+    </p>
+  }
+}
+
+view Amount(label: Str, amount: Value?) {
+  <div><small>{label}</small><b>{amount.map(notation.briefly) else "withheld"}</b></div>
 }
 
 view Product(factors: [Text]) {
@@ -58,7 +95,9 @@ view Comparison(by_residues: Value, by_sampling: Integral) {
   live verdict = wording.compare(@sum, by_sampling)
 
   <dl>
-    <dt>"Adding up residues"</dt>
+    <dt>
+      if bench.is_on_line { "The loop minus the arc" } else { "Adding up residues" }
+    </dt>
     <dd>{notation.decimal(@sum, digits: compared_digits)}</dd>
     <dt>"Integrating numerically"</dt>
     <dd>{notation.decimal(by_sampling.without_noise(), digits: compared_digits)}</dd>
@@ -66,11 +105,32 @@ view Comparison(by_residues: Value, by_sampling: Integral) {
   <p class="verdict" class.agreed={@verdict.is_agreed}>{@verdict.sentence}</p>
 }
 
-view Warning(names: [Text]) {
+view Warnings(why: Reasons) {
   live distance = F64(clearance.radius) / F64(steps_per_unit)
 
   <div class="too-close" role="alert">
-    <strong>"The path is too close to {wording.poles(names)}."</strong>
-    <p>"The function blows up there. Keep at least {@distance} away, and the value comes back."</p>
+    if not why.too_close.is_empty() {
+      <strong>"The path is too close to {wording.poles(why.too_close)}."</strong>
+      <p>
+        "The function blows up there. Keep at least {@distance} away, "
+        if bench.is_on_line {
+          "or put each pole exactly on the axis and choose how to pass it."
+        } else {
+          "and the value comes back."
+        }
+      </p>
+    }
+    if not why.pinched.is_empty() {
+      <strong>"Poles {wording.listed(why.pinched)} pinch the path."</strong>
+      <p>"Poles at one place leave no room between them, so they need the same choice."</p>
+    }
+    if not why.no_principal_value.is_empty() {
+      <strong>"There’s no principal value at {wording.poles(why.no_principal_value)}."</strong>
+      <p>"The order there is over 1, and only a simple pole’s two sides are sure to cancel."</p>
+    }
+    if why.fails_to_fall_off {
+      <strong>"f doesn’t fall off at infinity."</strong>
+      <p>"The poles’ total order has to be greater than the zeros’."</p>
+    }
   </div>
 }

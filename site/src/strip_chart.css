@@ -1,4 +1,6 @@
-svg { display: block; width: 100%; height: 56px; }
+.strip { display: flex; flex-direction: column; }
+header { flex-wrap: wrap; column-gap: 12px; }
+svg { flex: auto; width: 100%; height: 56px; }
 line, polyline { fill: none; vector-effect: non-scaling-stroke; }
 line { stroke: #ffffff30; }
 polyline { stroke: currentColor; stroke-width: 2; stroke-linejoin: round; }

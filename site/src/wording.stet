@@ -10,8 +10,12 @@ import ./reading { Winding }
 const agreement = 1e-7
 
 pub fn poles(names: [Text]) -> Text {
-  if names.size <= 1 { return "pole {names.join("")}" }
-  "poles {names[..names.size - 1].join(", ")} and {names[names.size - 1]}"
+  "{if names.size <= 1 { "pole" } else { "poles" }} {listed(names)}"
+}
+
+pub fn listed(names: [Text]) -> Text {
+  if names.size <= 1 { return names.join("") }
+  "{names[..names.size - 1].join(", ")} and {names[names.size - 1]}"
 }
 
 pub fn winding(of_pole: Winding) -> Text {

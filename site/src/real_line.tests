@@ -1,0 +1,161 @@
+// The cases that the real line was specified by, played on the page.
+import test_tabs { BrowserTab, css, open_tab, role, wait }
+
+import ./steps { drawn_path, flip_switch, logged, shown_value, windings }
+
+with test_tabs
+
+// Opens a link to these marks, with the switch on.
+fn open_line(marks: Str) -> BrowserTab { open_tab("/#{marks}_s.900.0_s.0.900_s.-900.0_line_jump") }
+
+// The loop, the arc and the line. Wherever there's a value, the sampling has to agree with it.
+fn amounts(tab: BrowserTab) -> List<Text> {
+  shown = tab.texts(css(".amounts b"))
+  if shown[2] == "withheld" {
+    expect shown_value(tab) == "withheld" and not reasons(tab).is_empty()
+    expect shown == List.filled(3, "withheld") and tab.count(css(".readout dd")) == 0
+  } else {
+    rows = tab.texts(css(".readout dd"))
+    expect shown_value(tab) == "= {shown[2]}" and reasons(tab).is_empty()
+    expect rows[0] == rows[1] and tab.has_text(css(".verdict"), "They agree.")
+  }
+
+  shown
+}
+
+fn line(tab: BrowserTab) -> Text { amounts(tab)[2] }
+fn reasons(tab: BrowserTab) -> List<Text> { tab.texts(css(".readout strong")) }
+fn adds(tab: BrowserTab) -> List<Text> { tab.texts(css("tbody tr > :last-child")) }
+fn asks_for_symmetry(tab: BrowserTab) -> Bool { tab.has_text(css(".readout"), "symmetric limits") }
+
+fn type_place(tab: BrowserTab, mark: Str, re: Str, im: Str) {
+  tab.focus(role(:button, mark))
+  for (field, number) in [("Re", re), ("Im", im)] {
+    tab.type(field, number)
+    tab.press("enter")
+  }
+}
+
+test "a real integral is π whichever way it's closed" {
+  tab = open_tab("/")
+  tab.type("Experiment", "2. A real integral")
+  closed = drawn_path(tab)
+  flip_switch(tab)
+  expect windings(tab) == ["+1", "0"] and amounts(tab) == ["π", "0", "π"]
+  expect not asks_for_symmetry(tab)
+  tab.click("Close below")
+  expect windings(tab) == ["0", "−1"] and line(tab) == "π" and logged(tab).is_empty()
+  flip_switch(tab)
+  expect tab.count(css(".knob")) == 3 and drawn_path(tab) == closed and shown_value(tab) == "= π"
+}
+
+test "with one pole the arc adds half a turn, and with a zero too there's no value" {
+  tab = open_line("p.0.0.1000.1")
+  expect amounts(tab) == ["2πi", "πi", "πi"] and asks_for_symmetry(tab)
+  tab.click("Close below")
+  expect amounts(tab) == ["0", "−πi", "πi"]
+  expect tab.texts(css(".limits > :not(.sr-only)")) == ["−∞", "∞"]
+  tab.click("Reverse")
+  expect windings(tab) == ["0"] and amounts(tab) == ["0", "πi", "−πi"]
+  expect tab.texts(css(".limits > :not(.sr-only)")) == ["∞", "−∞"]
+  expect logged(tab) == ["The line was reversed. Jumped by −2πi"]
+  tab.click("Add a zero")
+  expect line(tab) == "withheld" and reasons(tab) == ["f doesn’t fall off at infinity."]
+  expect logged(tab).size == 1 and not asks_for_symmetry(tab)
+}
+
+test "Feynman's choices give the exact limit, and a change of side is logged" {
+  tab = open_line("p.0.1500.0.1_p.1.-1500.0.1")
+  expect line(tab) == "withheld" and reasons(tab) == ["The path is too close to poles A and B."]
+  tab.click("Pole A: −iε")
+  tab.click("Pole B: +iε")
+  expect windings(tab) == ["0", "+1"] and line(tab) == "−2πi/3"
+  expect tab.texts(css(".readout dd"))[1] == "−2.094395i"
+
+  // The path goes over A and under B, and the picture's y points down.
+  drawn = tab.attribute(css(".real-line .line:not(.arc)"), "points") else ""
+  expect drawn.contains(" 150,-20 ") and drawn.contains(" -150,20 ")
+
+  tab.click("Pole B: −iε")
+  expect line(tab) == "0" and logged(tab) == ["Pole B: above → below. Jumped by 2πi/3"]
+  tab.click("Undo")
+  expect line(tab) == "−2πi/3" and tab.attribute("Pole B: +iε", "aria-pressed") == "true"
+}
+
+test "a principal value lies halfway between the two detours, and it's all kept in the address" {
+  tab = open_line("p.0.0.0.1_p.1.0.1000.1")
+  tab.click("Pole A: principal value")
+  expect windings(tab) == ["on the path", "+1"] and adds(tab) == ["−π", "2π"] and line(tab) == "π"
+  tab.click("Close below")
+  expect windings(tab) == ["on the path", "0"] and adds(tab) == ["π", "0"] and line(tab) == "π"
+  tab.click("Pole A: +iε")
+  expect line(tab) == "0" and logged(tab) == ["Pole A: on the path → above. Jumped by −π"]
+  tab.click("Pole A: −iε")
+  expect line(tab) == "2π" and logged(tab)[0] == "Pole A: above → below. Jumped by 2π"
+
+  wait(300ms)
+  other = open_tab(tab.address())
+  expect other.is_checked(role(:switch)) and line(other) == "2π"
+  expect other.texts(css(".line-panel [aria-pressed=true]")) == ["below", "−iε", "none"]
+}
+
+test "a double pole has no principal value until a zero makes it simple" {
+  tab = open_line("p.0.0.0.2.minus_p.1.0.1000.1")
+  expect line(tab) == "−2πi"
+  tab.click("Pole A: principal value")
+  expect line(tab) == "withheld" and reasons(tab) == ["There’s no principal value at pole A."]
+  expect tab.has_text(role(:alert), "order there is over 1") and adds(tab)[0] == "?"
+  tab.click("Add a zero")
+  type_place(tab, "Zero 1", "0", "0")
+  expect line(tab) == "π"
+}
+
+test "poles at one place pinch the path if their choices differ, unless they're cancelled" {
+  tab = open_line("p.0.0.0.1.minus_p.1.0.0.1.minus_p.2.0.1000.1")
+  expect line(tab) == "−2πi"
+  tab.tap("Pole A: +iε")
+  expect line(tab) == "withheld" and reasons(tab) == ["Poles A+B pinch the path."]
+  expect windings(tab) == ["pinched", "+1"]
+  tab.click("Add a zero")
+  tab.click("Order 2")
+  type_place(tab, "Zero 1", "0", "0")
+  expect tab.texts(css("tbody tr > :first-child")) == ["C at i"] and line(tab) == "πi"
+}
+
+test "no choice helps a pole that's just off the axis, or matters to one that's clear of it" {
+  tab = open_line("p.0.1000.99.1.plus_p.1.0.-1000.1")
+  expect line(tab) == "withheld" and reasons(tab) == ["The path is too close to pole A."]
+  type_place(tab, "Pole A", "1", "0.1")
+  for choice in ["+iε", "−iε", "principal value", "none"] {
+    tab.click("Pole A: {choice}")
+    expect line(tab) == "(220 + 200i)π/221" and logged(tab).is_empty()
+    expect tab.texts(css(".readout dd"))[0] == "3.127377 + 2.84307i"
+  }
+}
+
+test "a choice is remembered while the switch is off, but doesn't count" {
+  tab = open_tab("/")
+  tab.type("Experiment", "2. A real integral")
+  flip_switch(tab)
+  type_place(tab, "Pole A", "0", "0")
+  tab.press_in("Pole A: −iε", "enter")
+  expect line(tab) == "0"
+  flip_switch(tab)
+  expect shown_value(tab) == "withheld" and reasons(tab) == ["The path is too close to pole A."]
+  flip_switch(tab)
+  expect tab.attribute("Pole A: −iε", "aria-pressed") == "true" and line(tab) == "0"
+}
+
+test "every reason that applies is shown, and it all fits a phone" {
+  poles = "p.0.-3000.0.1_p.1.0.0.1.plus_p.2.0.0.1.minus_p.3.2000.0.2.principal"
+  tab = open_line("{poles}_z.0.0.2000.3_z.1.0.2000.2")
+  expect reasons(tab) == [
+    "The path is too close to pole A.",
+    "Poles B+C pinch the path.",
+    "There’s no principal value at pole D.",
+    "f doesn’t fall off at infinity.",
+  ]
+
+  tab.resize(390, 800)
+  expect not tab.overflows_horizontally(css("html, .line-panel, .poles, td"))
+}
