@@ -12,7 +12,7 @@ fn strongest_color(tab: BrowserTab, re: F64, im: F64) -> Text {
 test "the hue is the phase of the function, and follows it when it changes" {
   set_time_limit(120s)
   tab = open_tab("/")
-  tab.type("Experiment", "4. Twice around")
+  tab.type("Experiment", "5. Twice around")
   wait(1s)
 
   // The phase of 1 / z turns the other way from z's.

@@ -4,6 +4,7 @@ import math { tau }
 import ./complex { Complex }
 import ./contour { Contour }
 import ./grid { Point }
+import ./line { Line }
 import ./marks { Index, Mark, Name, Order }
 import ./scene { Scene }
 import ./spline { Handle }
@@ -12,6 +13,7 @@ pub table Experiment | title: Str {
   jump               | "Make it jump"
   lorentzian         | "A real integral"
   feynman            | "The Feynman propagator"
+  causal             | "Retarded and advanced"
   twice              | "Twice around"
   eight              | "A figure of eight"
   cancel             | "Cancel a pole"
@@ -23,6 +25,7 @@ pub table prompt(experiment: Experiment) -> Str {
   :jump       => "Bend the white path all you like, and the integral won’t budge. Now pull it over pole B. What happens when all three poles are inside?"
   :lorentzian => "The integral of 1/(x² + 1) along the whole real line is π. Close the path with an arc, which adds nothing once it’s large, and pole A hands you the answer."
   :feynman    => "Feynman’s iε nudges the poles of a particle’s energy off the real line. Pull the bottom handle to the top, to close the path above: another pole, the same answer."
+  :causal     => "Here ε has shrunk to nothing, and A’s −iε and B’s +iε are Feynman’s choices. Give both −iε for the retarded propagator, or both +iε for the advanced one."
   :twice      => "This path circles A twice, so A’s residue counts twice. Drag A out through one loop and then the other, or reverse the path."
   :eight      => "The residues of A and B are opposite, so a plain loop around both gives 0. These two lobes turn opposite ways, so here they add up."
   :cancel     => "Drag zero 1 toward pole A, and watch A’s residue fade. Drop it on top and the pole is gone, so the path can run right through."
@@ -31,10 +34,18 @@ pub table prompt(experiment: Experiment) -> Str {
 }
 
 pub fn starting_scene(experiment: Experiment) -> Scene {
+  var along = Line {}
+  if experiment == :causal {
+    along.choices[0] = :minus
+    along.choices[1] = :plus
+  }
+
   Scene {
     experiment,
     marks: marks_for(experiment),
     contour: Contour { handles: handles_for(experiment) },
+    line: along,
+    is_on_line: experiment == :causal,
   }
 }
 
@@ -44,6 +55,7 @@ fn marks_for(experiment: Experiment) -> List<Mark> {
     :lorentzian => [pole(0, 0, 1), pole(1, 0, -1)]
     :feynman => [pole(0, 1.5, -0.25), pole(1, -1.5, 0.25)]
     :twice => [pole(0, 0, 0)]
+    :causal => [pole(0, 1.5, 0), pole(1, -1.5, 0)]
     :eight | :pochhammer => [pole(0, -1.5, 0), pole(1, 1.5, 0)]
     :cancel => [pole(0, -1, 0), pole(1, 2, -1), zero(0, 1, 1.5)]
     :double => [pole(0, 0, 0, order: 2)]
@@ -56,6 +68,7 @@ fn handles_for(experiment: Experiment) -> List<Handle> {
     :double => ring(-2, 0.5, 1.2)
     :lorentzian => real_line_closed_through(2.6)
     :feynman => real_line_closed_through(-2.6)
+    :causal => smooth([(-2.6, 0.3), (-1.5, -0.5), (1.5, 0.5), (2.4, 1.2), (0, 2.6)])
     :twice =>
       smooth([(2.6, 0), (0.4, 2), (-1.4, 0.3), (0, -1), (1.1, 0), (0, 1), (-1.4, -0.3), (0.4, -2)])
     :eight => smooth([(2.9, 0), (1.7, 1.2), (-1.7, -1.2), (-2.9, 0), (-1.7, 1.2), (1.7, -1.2)])

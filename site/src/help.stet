@@ -44,6 +44,14 @@ view Theory() {
     "Its " <b>"winding number"</b> " n counts the path’s counterclockwise turns around it. "
     "Nothing else about the path matters, so you can bend it into any shape that suits you."
   </p>
+  <h3>"The real line"</h3>
+  <p>
+    "To integrate along the real axis, close it with an arc at infinity, and take the arc away from "
+    "the loop. A pole that’s on the axis needs a choice. With "
+    <b>"+iε"</b>
+    " it counts as above, and with "
+    <b>"−iε"</b> " as below. Its " <b>"principal value"</b> " is halfway between the two."
+  </p>
   <h3>"Reading the picture"</h3>
   <ul>
     <li>

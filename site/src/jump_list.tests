@@ -35,7 +35,7 @@ test "the first jump after clearing the log isn't lost" {
 // The two residues are opposite, so with both poles in one lobe the value falls from 4πi/3 to 0.
 test "a pole that's moved to the other lobe in one step is logged" {
   tab = open_tab("/")
-  tab.type("Experiment", "5. A figure of eight")
+  tab.type("Experiment", "6. A figure of eight")
   drag(tab, [(-1.5, 0), (2.2, 0)])
   expect logged(tab) == ["Pole A: winding −1 → +1. Jumped by −4πi/3"]
 }

@@ -1,6 +1,6 @@
 import test_tabs { css, open_tab }
 
-import ./steps { drag, first_value, logged, shown_value, windings }
+import ./steps { drag, first_value, flip_switch, logged, shown_value, windings }
 
 with test_tabs
 
@@ -9,6 +9,7 @@ test "each experiment opens with the value that was worked out for it by hand" {
   answers: List<Text> = [
     "+1 0 = π",
     "−1 0 = (4 − 24i)π/37",
+    "0 +1 = −2πi/3",
     "+2 = 4πi",
     "−1 +1 = 4πi/3",
     "+1 0 = (−13 + 9i)π/10",
@@ -30,9 +31,22 @@ test "closing the propagator's path above gives the same answer from the other p
   expect windings(tab) == ["0", "+1"] and shown_value(tab) == "= (4 − 24i)π/37"
 }
 
+test "the retarded and advanced choices give 0, and the closed path is Feynman's contour" {
+  tab = open_tab("/")
+  tab.type("Experiment", "4. Retarded and advanced")
+  expect tab.texts(css(".line-panel [aria-pressed=true]")) == ["above", "−iε", "+iε"]
+  tab.click("Pole B: −iε")
+  expect windings(tab) == ["0", "0"] and shown_value(tab) == "= 0"
+  tab.click("Pole A: +iε")
+  tab.click("Pole B: +iε")
+  expect windings(tab) == ["+1", "+1"] and shown_value(tab) == "= 0"
+  flip_switch(tab)
+  expect windings(tab) == ["0", "+1"] and shown_value(tab) == "= −2πi/3"
+}
+
 test "the path can run through a cancelled pole" {
   tab = open_tab("/")
-  tab.type("Experiment", "6. Cancel a pole")
+  tab.type("Experiment", "7. Cancel a pole")
   drag(tab, [(0.6, 0.2), (-1, 0)])
   expect shown_value(tab) == "withheld"
   drag(tab, [(1, 1.5), (-1, 0)])
@@ -42,7 +56,7 @@ test "the path can run through a cancelled pole" {
 
 test "the double pole makes no jump until there's a zero" {
   tab = open_tab("/")
-  tab.type("Experiment", "7. A pole with no residue")
+  tab.type("Experiment", "8. A pole with no residue")
   drag(tab, [(0, 0), (-2, 0.5)])
   expect logged(tab) == ["Pole A: winding 0 → +1. No jump"]
   tab.click("Add a zero")

@@ -7,7 +7,7 @@ with test_tabs
 test "a walk counts its way up to each winding number, and then ends" {
   tab = open_tab("/")
   tab.set_frame_rate(5)
-  tab.type("Experiment", "5. A figure of eight")
+  tab.type("Experiment", "6. A figure of eight")
   tab.click("Walk it")
   expect tab.texts(css(".walker text")) == ["0.00 turns", "0.00 turns"]
   wait(9s)
@@ -21,7 +21,7 @@ test "a walk counts its way up to each winding number, and then ends" {
 test "a walk carries on along a shorter path, and a second press stops it" {
   tab = open_tab("/")
   tab.set_frame_rate(5)
-  tab.type("Experiment", "8. Pochhammer’s tangle")
+  tab.type("Experiment", "9. Pochhammer’s tangle")
   tab.click("Walk it")
   wait(7s)
   tab.click("Next")
