@@ -3,13 +3,14 @@ import random
 import test_tabs { BrowserTab, css, open_tab, role }
 
 import ./complex { Complex }
+import ./course { Course }
 import ./grid { Point, nearest_on_board }
 import ./helpers { point }
 import ./jumps { JumpLog, Snapshot }
+import ./line { Choice }
 import ./marks { Name, Order }
 import ./notation
 import ./rational { Rational }
-import ./reading { Reading }
 import ./sight { Sight }
 import ./steps { logged, move_to, shown_value, windings }
 import ./wording
@@ -24,6 +25,7 @@ type Step =
   | key(Text)
   | key_on(Name, Text)
   | reorder(Name, Order)
+  | choose(Name, Choice)
   | undo
   | redo
   | clear_log
@@ -49,22 +51,28 @@ fn Session.new() -> Session {
 
 fn Session.look(edit self) {
   now = Sight(@tab)
-  if now.experiment != @seen.experiment { @log = JumpLog() }
+  if now.experiment != @seen.experiment or (now.line is none) != (@seen.line is none) {
+    @log = JumpLog()
+  }
+
   @seen = now
 
   expect Set.of(now.marks.map(mark => mark.name)).size == now.marks.size
   poles = now.poles()
-  too_close = poles.filter(pole => pole.winding is none).map(pole => pole.name)
+  in_the_way = poles.filter(pole => pole.is_blamed).map(pole => pole.name)
   expect @tab.texts(css("tbody tr > :first-child b")) == poles.map(pole => pole.name)
-  expect windings(@tab) == poles.map(pole => pole.winding.map(notation.signed) else "too close")
-  expect @tab.texts(css(".halo.too-close")).sorted() == too_close
-  expect blamed(@tab) == too_close
+  expect windings(@tab) == poles.map(pole => pole.winding)
+  expect @tab.texts(css(".halo.too-close")).sorted() == in_the_way
+  expect blamed(@tab) == in_the_way
 
-  if too_close.is_empty() {
+  expect @tab.has_text(css(".readout"), "doesn’t fall off") == now.fails_to_fall_off()
+
+  if in_the_way.is_empty() and not now.fails_to_fall_off() {
+    course: Course = if now.line is some(along) { :line(along) } else { :closed(now.path) }
     drawn = Rational(now.marks)
-    value = Reading(drawn, now.path).value() else panic("no pole is too close")
+    value = course.reading(drawn).value() else panic("no pole is too close")
     expect shown_value(@tab) == "= {notation.briefly(value)}"
-    @log.record(Snapshot(drawn, :closed(now.path), value))
+    @log.record(Snapshot(drawn, course, value))
   } else {
     expect shown_value(@tab) == "withheld" and @tab.count(css(".readout dd, .routes .trail")) == 0
   }
@@ -75,7 +83,7 @@ fn Session.look(edit self) {
 
 // The poles that the warning names.
 fn blamed(tab: BrowserTab) -> List<Text> {
-  warning = tab.texts(css(".readout strong")).join("").replace(",", "").replace(".", "")
+  warning = tab.texts(css(".readout strong")).join(" ").replace(",", "").replace(".", "")
   var names = List<Text>()
   for word in warning.words() {
     if word[0] is 'A'..='H' { names.push(word) }
@@ -89,7 +97,7 @@ fn Session.play(edit self, step: Step) {
   match step {
     :drag(from, through, ending) => @drag(from, through, ending)
     :sketch(from, through, ending) => {
-      @tab.click("Draw a path")
+      if before.line is none { @tab.click("Draw a path") }
       @drag(from, through, ending)
     }
     :key(key) => @tab.press(key)
@@ -98,6 +106,7 @@ fn Session.play(edit self, step: Step) {
       @tab.press_in(role(:button, wording.subject(name)), "enter")
       @tab.click("Order {order}")
     }
+    :choose(name, choice) => @tab.click("{wording.subject(name)}: {choice.label}")
     :undo => @tab.press("ctrl+z")
     :redo => @tab.press("ctrl+shift+z")
     :clear_log => {
@@ -186,6 +195,7 @@ fn some_place(edit dice: random.Rng, seen: Sight) -> Point {
       mark = seen.marks[dice.below(seen.marks.size)]
       nearest_on_board(mark.at.x + dice.below(201) - 100, mark.at.y + dice.below(201) - 100)
     }
+    2 if seen.line is not none => Point { x: dice.below(6001) - 3000, y: 0 }
     2 => {
       corner = seen.path[dice.below(seen.path.size)]
       nearest_on_board(corner.x, corner.y)
@@ -218,4 +228,25 @@ test "the results fit the picture all through a random session" {
   set_time_limit(240s)
   var dice = random.new(each(31..=36)), session = Session()
   for _ in 0..30 { session.play(some_step(edit dice, session.seen)) }
+}
+
+fn some_line_step(edit dice: random.Rng, seen: Sight) -> Step {
+  poles = seen.marks.filter(mark => mark.name.kind == :pole)
+  if seen.line is none {
+    return if dice.below(2) == 0 { :key("l") } else { :undo }
+  }
+
+  match (dice.below(12), poles.get(dice.below(max(poles.size, 1)))) {
+    (0..=3, some(pole)) => :choose(pole.name, Choice.all[dice.below(4)])
+    (4, some(pole)) => :drag(pole.at, [some_place(edit dice, seen), poles[0].at], :release)
+    (5..=7, _) => :key(["a", "a", "r", "l"][dice.below(4)])
+    else => some_step(edit dice, seen)
+  }
+}
+
+test "the results fit the picture all through a random session on the real line" {
+  set_time_limit(240s)
+  var dice = random.new(each(1..=4)), session = Session()
+  for _ in 0..3 { session.play(:next_experiment) }
+  for _ in 0..40 { session.play(some_line_step(edit dice, session.seen)) }
 }

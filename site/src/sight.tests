@@ -1,21 +1,48 @@
 // Reads the scene back from its picture, and works out what the page should say about it.
 import math { tau }
-import test_tabs { BrowserTab, css }
+import test_tabs { BrowserTab, css, role }
 
 import ./grid { Point }
 import ./helpers { point }
+import ./line { Choice, Line }
 import ./marks { Mark, Name }
+import ./notation
 import ./steps { drawn_path }
 
-pub data Sight { marks: List<Mark>, path: List<Point>, handles: Int, experiment: Text }
+// While the real line is on, the path is empty.
+pub data Sight { marks: List<Mark>, path: List<Point>, line: Line?, handles: Int, experiment: Text }
 
 pub fn Sight.new(tab: BrowserTab) -> Sight {
+  is_on_line = tab.is_checked(role(:switch))
   Sight {
     marks: List.filled_by(tab.count(css(".marker")), index => drawn_mark(tab, index)),
-    path: drawn_path(tab).split(' ').list().map(pair => parse_point(pair, ',')),
+    path: if is_on_line {
+      []
+    } else {
+      drawn_path(tab).split(' ').list().map(pair => parse_point(pair, ','))
+    },
+    line: if is_on_line { drawn_line(tab) } else { none },
     handles: tab.count(css(".knob")),
     experiment: tab.value("Experiment"),
   }
+}
+
+// The arc and the direction are read from the picture, and the choices from their buttons.
+fn drawn_line(tab: BrowserTab) -> Line {
+  arc = tab.attribute(css(".real-line .arc"), "points") else panic("there's no arc")
+  arrow = tab.attribute(css(":nth-child(1 of .arrow)"), "transform") else panic("there's no arrow")
+  var seen = Line {
+    arc: if arc.contains(" 0,-297 ") { :above } else { :below },
+    is_reversed: arrow.ends_with("rotate(180)"),
+  }
+
+  pressed = tab.texts(css(".line-panel b + * [aria-pressed=true]"))
+  for i, letter in tab.texts(css(".line-panel b")) {
+    seen.choices[Int(letter[0] - 'A')] =
+      Choice.all.first_where(choice => choice.label == pressed[i]) else panic("that's no choice")
+  }
+
+  seen
 }
 
 fn drawn_mark(tab: BrowserTab, index: Int) -> Mark {
@@ -41,8 +68,8 @@ fn parse_point(pair: Str, separator: u8) -> Point {
   point(x / 100.0, y / -100.0)
 }
 
-// A pole's name, and its winding number unless the path is too close.
-pub data Expected { name: Text, winding: Int? }
+// A pole's name, what its winding should read, and whether it should withhold the value.
+pub data Expected { name: Text, winding: Text, is_blamed: Bool }
 
 // This is a plain model. It measures angles and distances, and calls none of the page's geometry.
 pub fn Sight.poles(self) -> List<Expected> {
@@ -52,10 +79,32 @@ pub fn Sight.poles(self) -> List<Expected> {
     zeros = @marks.filter(mark => mark.at == at and mark.name.kind == :zero)
     if poles.sum(mark => mark.order) <= zeros.sum(mark => mark.order) { continue }
     letters = poles.map(mark => "{Char('A' + u8(mark.name.index))}")
-    found.push(Expected { name: letters.sorted().join("+"), winding: turns_seen_from(at, @path) })
+    winding = if @line is some(along) {
+      winding_by_the_rules(at, Set.of(poles.map(mark => along.choices[mark.name.index])), along)
+    } else {
+      turns_seen_from(at, @path).map(notation.signed) else "too close"
+    }
+
+    order = poles.sum(mark => mark.order) - zeros.sum(mark => mark.order)
+    is_blamed = winding is "too close" | "pinched" or (winding == "on the path" and order > 1)
+    found.push(Expected { name: letters.sorted().join("+"), winding, is_blamed })
   }
 
   found.sorted_by(pole => pole.name)
+}
+
+pub fn Sight.fails_to_fall_off(self) -> Bool {
+  @line is not none
+    and @marks.sum(mark => if mark.name.kind == :pole { mark.order } else { -mark.order }) <= 0
+}
+
+fn winding_by_the_rules(at: Point, chosen: Set<Choice>, along: Line) -> Text {
+  if 0 < at.y.abs() < 100 or (at.y == 0 and chosen.has(:unset)) { return "too close" }
+  if at.y == 0 and chosen.size > 1 { return "pinched" }
+  if at.y == 0 and chosen.has(:principal) { return "on the path" }
+  is_above = at.y > 0 or (at.y == 0 and chosen.has(:plus))
+  if is_above != (along.arc == :above) { return "0" }
+  if is_above != along.is_reversed { "+1" } else { "−1" }
 }
 
 fn turns_seen_from(pole: Point, path: [Point]) -> Int? {
