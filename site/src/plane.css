@@ -53,6 +53,8 @@ svg.sketching, svg.sketching * { cursor: crosshair; }
   paint-order: stroke;
 }
 
+.leader { stroke: currentColor; stroke-width: 1; }
+
 .halo { color: white; }
 .halo.enclosed { color: var(--pole); }
 .halo.too-close { color: var(--alarm); }
@@ -73,7 +75,8 @@ svg.sketching, svg.sketching * { cursor: crosshair; }
 .selected .selection { stroke: white; }
 .order { stroke-width: 1.5; }
 
-/* On a small screen the plane shrinks, so its symbols are drawn larger to make up for it. */
+/* On a small screen the plane shrinks, so its symbols are drawn larger to make up for it.
+   labels.stet allows for this scale. */
 @container (width < 520px) {
   .symbol { scale: 1.6; }
   .axes text, .caption { font-size: 22px; }

@@ -8,7 +8,8 @@ import ./detours
 import ./drawing { Arrow, height, unit, width }
 import ./grid { Point }
 import ./inspector
-import ./marks { Mark, names_at, power_at }
+import ./labels
+import ./marks { Kind, Mark, power_at }
 import ./notation
 import ./pen
 import ./pointer
@@ -19,6 +20,7 @@ import ./walk { Walker }
 import ./wording
 
 live points = drawing.points(bench.path)
+live laid_out = labels.lay_out(bench.scene.marks, bench.reading.terms)
 
 pub view Plane() {
   <div class="plane">
@@ -155,31 +157,30 @@ view Halo(term: Term) {
     if not (bench.is_on_line and term.pole.at.y == 0 and term.half_turns() is not none) {
       <circle class="zone" r={drawing.length(clearance.radius)}/>
     }
-    <Label at={term.pole.at}>
-      {term.pole.name}
-      if term.winding is :whole(count) and count != 0 {
-        <tspan class="count">" {if count > 0 { "↺" } else { "↻" }} {notation.signed(count)}"</tspan>
-      }
-    </Label>
+    <Label at={term.pole.at} kind={:pole}/>
   </g>
 }
 
-// A label goes above and to the right, unless that would run off the picture.
-view Label(at: Point, is_below: Bool = false, children: view()) {
-  live is_on_left = drawing.x(at) > width / 2.0 - 1.5 * unit
-  live is_lowered = if drawing.y(at).abs() > height / 2.0 - unit / 2.0 {
-    at.y > 0
-  } else {
-    is_below
-  }
+// A label that's been crowded away from its mark has a line that leads back to it.
+view Label(at: Point, kind: Kind) {
+  label = @laid_out.get((at, kind)) else return
 
+  if label.row > 0 {
+    <line
+      class="leader symbol"
+      x1={label.x * 0.3}
+      y1={if label.y < 0.0 { -7 } else { 7 }}
+      x2={label.x * 0.85}
+      y2={label.y - 5.0}
+    />
+  }
   <text
     class="label symbol"
-    x={if @is_on_left { -13 } else { 13 }}
-    y={if @is_lowered { 24 } else { -13 }}
-    text-anchor={if @is_on_left { "end" } else { "start" }}
+    x={label.x}
+    y={label.y}
+    text-anchor={if label.x < 0.0 { "end" } else { "start" }}
   >
-    children()
+    {label.text}
   </text>
 }
 
@@ -202,8 +203,6 @@ view Knob(index: Size, handle: Handle) {
 }
 
 view Marker(mark: Mark) {
-  live names = names_at(bench.scene.marks, mark.at, mark.name.kind)
-
   // What's left at this place is nothing, or is of the other kind.
   live is_cancelled = power_at(bench.scene.marks, mark.at) * mark.power() <= 0
 
@@ -219,11 +218,7 @@ view Marker(mark: Mark) {
       <circle class="selection" r={12 + 4 * mark.order}/>
       for ring in 1..mark.order { <circle class="order" r={10 + 4 * ring}/> }
     </g>
-    if mark.name.kind == :zero {
-      <Label at={mark.at} is_below={true}>{@names}</Label>
-    } else if @is_cancelled {
-      <Label at={mark.at}>"{@names} cancelled"</Label>
-    }
+    if mark.name.kind == :zero or @is_cancelled { <Label at={mark.at} kind={mark.name.kind}/> }
   </Selectable>
 }
 
