@@ -1,6 +1,6 @@
 import test_tabs { BrowserTab, css, open_tab }
 
-import ./steps { drag }
+import ./steps { drag, flip_switch }
 
 with test_tabs
 
@@ -19,4 +19,21 @@ test "the chart is level, has a gap where the value was withheld, and goes on at
 
   tab.click("Next")
   expect tab.count(css(".strip rect")) == 0 and line(tab, 1).starts_with("0,-1 ")
+}
+
+test "the scale gives the values that the chart's top, middle and bottom stand for" {
+  tab = open_tab("/")
+  expect tab.texts(css(".scale span")) == ["2.51", "0", "−2.51"]
+  drag(tab, [(0.6, 0.2), (1.8, 1.2)])
+  expect tab.texts(css(".scale span")) == ["6.28", "0", "−6.28"]
+  for n in 1..=3 {
+    number = tab.bounding_box(css(".scale span:nth-child({n})"))
+    rule = tab.bounding_box(css(".strip line:nth-of-type({n})"))
+    expect (number.y + number.height / 2.0).is_near(rule.y + rule.height / 2.0, 1.5)
+  }
+
+  // The chart starts afresh with the switch, and pole A is on the axis.
+  flip_switch(tab)
+  expect tab.count(css(".strip polyline")) == 0
+  expect tab.texts(css(".scale span")) == ["1", "0", "−1"]
 }

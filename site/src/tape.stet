@@ -28,7 +28,7 @@ pub fn Tape.gaps(self) -> List<Int> {
 }
 
 // The size of the largest part, which is what the top of the chart stands for.
-fn Tape.peak(self) -> F64 {
+pub fn Tape.peak(self) -> F64 {
   sizes = @samples.filter_map(sample => sample.map(value => max(value.re.abs(), value.im.abs())))
   sizes.filter(size => size > 0.0).max() else 1.0
 }
