@@ -5,9 +5,11 @@ import ./exact { Fraction, Gaussian }
 import ./line { Line }
 import ./marks { Mark }
 import ./quadrature { integrate_line }
-import ./ratio { Ratio, Whole }
+import ./ratio { Ratio, Whole, sameness_carries_over }
 import ./rational { Pole, Rational }
 import ./reading { Closing, Reading, Reasons, Term, Value, Winding, share_of, sum_of, total_of }
+
+part proofs/closing
 
 // This is d. Far away, f is like 1 / z to this power.
 pub fn falloff(marks: [Mark]) -> Int {
@@ -122,24 +124,106 @@ pub fn read_line(function: Rational, along: Line) -> Reading {
   why = reasons_against(function, along)
   if why != Reasons { too_close: [] } { return Reading { terms, outcome: :withheld(why) } }
 
-  // What the residues add up to is the one step in showing that either arc will do that isn't
-  // proved.
-  total_residue = if falloff(function.marks) == 1 { 1 } else { 0 }
-  around_all = sum_of(function.poles.map(pole => Term { pole, winding: :whole(1) }))
-  if not around_all.minus(half_turns(2 * total_residue)).times_pi.is_zero() {
+  // Either arc gives the same line only because of this theorem, which is checked but not proved.
+  residues = if falloff(function.marks) == 1 { 1 } else { 0 }
+  circled = function.poles.map(pole => Term { pole, winding: :whole(1) })
+  around_all = sum_of(circled)
+  excess = around_all.minus(half_turns(2 * residues))
+  if not excess.times_pi.is_zero() {
     panic("the residues add up to 1 if d is 1, and to 0 if it's more")
   }
 
-  closing = Closing {
-    whole_loop: sum_of(terms),
-    arc: half_turns(along.direction() * along.arc.turn * total_residue),
-  }
+  turn = along.direction() * along.arc.turn
+  closing = Closing { whole_loop: sum_of(terms), arc: half_turns(turn * residues) }
+  by_residues = closing.whole_loop.minus(closing.arc)
+  proof no_difference_means_the_same(around_all.ratio(), times_i(2 * residues), excess.ratio())
+  proof sameness_carries_over(total_of(circled), around_all.ratio(), times_i(2 * residues))
+  proof the_loop_is_the_line_and_half_a_turn(terms, circled, poles, placed, along)
+  proof the_loop_minus_the_arc_is_the_line(
+    by_residues.ratio(),
+    closing.whole_loop.ratio(),
+    total_of(terms),
+    line_sum(poles, placed, along),
+    turn,
+    total_of(circled),
+    residues,
+  )
 
   by_sampling = integrate_line(function.factors, obstacles(function, along), along.direction())
-  Reading { terms, outcome: :found(closing.whole_loop.minus(closing.arc), by_sampling), closing }
+  Reading { terms, outcome: :found(by_residues, by_sampling), closing }
 }
 
 // This is πi times the count.
 fn half_turns(count: Int) -> Value {
   Value { times_pi: Fraction { top: Gaussian(0, count), bottom: Gaussian(1) } }
+}
+
+pub proof fn either_arc_gives_the_same_line(function: Rational, along: Line) {
+  claim if read_line(function, along) returns one
+      and read_line(function, along.with_other_arc()) returns other {
+    match (one.value(), other.value()) {
+      (some(here), some(there)) => here.ratio().is_same(there.ratio())
+      (none, none) => true
+      else => false
+    }
+  }
+
+  the_sum_ignores_the_arc(function.poles, function.marks, along)
+  if read_line(function, along).value() is some(here)
+      and read_line(function, along.with_other_arc()).value() is some(there) {
+    sameness_carries_over(
+      here.ratio(),
+      line_sum(function.poles, function.marks, along),
+      there.ratio(),
+    )
+  }
+}
+
+spec fn negated(winding: Winding) -> Winding {
+  match winding {
+    :whole(count) => :whole(-count)
+    :on_path(inside) => :on_path(-inside)
+    :too_close | :pinched => winding
+  }
+}
+
+pub proof fn reversing_the_line_negates_the_reading(function: Rational, along: Line) {
+  claim if read_line(function, along) returns forward
+      and read_line(function, along.reversed()) returns backward {
+    (backward.value() is none) == (forward.value() is none)
+      and every i, term in forward.terms { backward.terms[i].winding == negated(term.winding) }
+  }
+
+  claim if read_line(function, along).value() is some(there)
+      and read_line(function, along.reversed()).value() is some(back) {
+    back.ratio().is_same(there.ratio().negated())
+  }
+
+  claim if read_line(function, along) returns forward
+      and read_line(function, along.reversed()) returns backward
+      and forward.closing is some(there)
+      and backward.closing is some(back) {
+    back.whole_loop.ratio().is_same(there.whole_loop.ratio().negated())
+      and back.arc.ratio() == there.arc.ratio().negated()
+  }
+
+  if read_line(function, along) returns forward
+      and read_line(function, along.reversed()) returns backward {
+    reversing_negates_the_sums(forward.terms, backward.terms, function.poles, function.marks, along)
+    if forward.value() is some(there) and backward.value() is some(back) {
+      sameness_carries_over(
+        back.ratio(),
+        line_sum(function.poles, function.marks, along).negated(),
+        there.ratio().negated(),
+      )
+    }
+
+    if forward.closing is some(there) and backward.closing is some(back) {
+      sameness_carries_over(
+        back.whole_loop.ratio(),
+        total_of(forward.terms).negated(),
+        there.whole_loop.ratio().negated(),
+      )
+    }
+  }
 }

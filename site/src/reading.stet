@@ -172,7 +172,7 @@ pub proof fn reversing_the_contour_negates_the_reading(function: Rational, curve
   // The same poles are too close, and each of the others has the opposite winding number.
   claim every i, term in forward.terms {
     if term.winding is :whole(count) {
-      backward.terms[i].winding == :whole(-count)
+      backward.terms[i].winding is :whole(opposite) and opposite == -count
     } else {
       backward.terms[i].winding == :too_close
     }
