@@ -141,6 +141,7 @@ proof fn the_loop_minus_the_arc_is_the_line(
 
   claim value.is_same(straight)
 
+  // The value is the loop minus the arc, first as it's worked out, and then as it is on paper.
   the_arc_comes_off(closed, straight, turn, around_all, residues)
   ratio.same_terms_have_the_same_sum(whole_loop, arc.negated(), closed, arc.negated())
   sameness_carries_over(value, whole_loop.minus(arc), closed.minus(arc))

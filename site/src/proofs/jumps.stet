@@ -2,12 +2,6 @@ part of jumps
 
 spec fn Snapshot.sum(self, poles: [Pole]) -> Ratio { @course.sum(poles, @function.marks) }
 
-proof fn shares_subtract(pole: Pole, from: Int, to: Int) {
-  claim share_of(pole, to - from).is_same(share_of(pole, to).minus(share_of(pole, from)))
-
-  ratio.product_is_not_zero(pole.residue.ratio().bottom, pole.residue.ratio().bottom)
-}
-
 // If `change` takes one sum to another, it still does once all three have a pole's share.
 proof fn one_more_pole(change: Ratio, before: Ratio, after: Ratio, pole: Pole, from: Int, to: Int) {
   spec difference = after.plus(share_of(pole, to)).minus(before.plus(share_of(pole, from)))
@@ -18,7 +12,6 @@ proof fn one_more_pole(change: Ratio, before: Ratio, after: Ratio, pole: Pole, f
   claim if from == to { change.is_same(difference) }
 
   (gained, lost, net) = (share_of(pole, to), share_of(pole, from), share_of(pole, to - from))
-  shares_subtract(pole, from, to)
   ratio.same_terms_have_the_same_sum(change, net, after.minus(before), gained.minus(lost))
   ratio.differences_add_up(after, before, gained, lost)
   if from == to {
