@@ -1,5 +1,6 @@
 // A scene, and all that's worked out from it. Only this file can change one, so whatever the page's
 // handlers do, the results are never those of some other scene.
+import ./closing { read_line }
 import ./course { Course }
 import ./grid { Point }
 import ./jumps { JumpLog, Snapshot, is_same_kind }
@@ -16,7 +17,8 @@ pub type Worksheet {
 }
   claim @function.marks == @scene.marks and identical(@function, Rational(@function.marks))
   claim @path == @scene.contour.path()
-  claim identical(@reading, course_of(@scene, @path).reading(@function))
+  claim if not @scene.is_on_line { identical(@reading, Reading(@function, @path)) }
+  claim if @scene.is_on_line { identical(@reading, read_line(@function, @scene.line)) }
   claim if @log.latest is some(last) { is_same_kind(last.course, course_of(@scene, @path)) }
   // The log is never behind the value that's shown.
   claim if @reading.value() is some(value) {
