@@ -60,6 +60,20 @@ test "the keys work the switch and the arc, and each is a step to undo" {
   expect not tab.is_checked(role(:switch)) and logged(tab).is_empty()
 }
 
+test "a finger works the switch and the arc, and drags a pole onto the axis" {
+  tab = open_real_integral()
+  tab.tap(role(:switch))
+  tab.tap("Close below")
+  tab.finger_down(css("#plane"), 0, -100)
+  tab.finger_move(css("#plane"), 1, -2)
+  tab.finger_up()
+  tab.tap("Pole A: −iε")
+  expect windings(tab) == ["−1", "−1"]
+
+  // The finger slides there in steps, so the last value shown was 2π/1.15, with A at 0.15i.
+  expect logged(tab) == ["Pole A: above → below. Jumped by −40π/23"]
+}
+
 test "the line ends a walk and puts the pen down, however it's turned on" {
   tab = open_tab("/")
   tab.set_frame_rate(5)

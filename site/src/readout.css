@@ -18,6 +18,8 @@
 
 .amounts { display: grid; grid-template-columns: minmax(0, 4fr) minmax(max-content, 1fr) minmax(0, 4fr); gap: 10px; margin-bottom: 6px; }
 .amounts > div { display: grid; align-content: start; }
+.amounts > :nth-child(2) { text-align: center; }
+.amounts > :last-child { text-align: end; }
 .amounts b { font: 1.15rem var(--font-math); overflow-wrap: anywhere; }
 .amounts small, .note { color: var(--muted-foreground); font-size: 0.8rem; }
 .note { margin: 0 0 6px; }
