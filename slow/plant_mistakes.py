@@ -16,13 +16,13 @@ MISTAKES = [
     ("the numerical row shows the sum of residues", "readout",
      "by_sampling.without_noise()", "@sum", "readout.tests"),
     ("the warning names only the first pole", "readout",
-     "wording.poles(names)", "wording.poles(names[..1])", "readout.tests"),
+     "wording.poles(why.too_close)", "wording.poles(why.too_close[..1])", "readout.tests"),
     ("a hop between lobes isn't logged", "jumps",
      "if from != to =>", "if from.abs() != to.abs() =>", "jumps.tests", "causes_between"),
     ("agreement is too loose", "wording",
      "agreement = 1e-7", "agreement = 1e-2", "wording.tests"),
     ("a pole that's too close isn't lit", "plane",
-     "class.too-close={term.winding is none}", "class.too-close={term.winding == 9}",
+     "class.too-close={term.half_turns() is none}", "class.too-close={term.half_turns() == 9}",
      "pointer.tests"),
     ("the zone is drawn too large", "plane",
      "length(clearance.radius)", "length(2 * clearance.radius)", "pointer.tests"),
@@ -34,18 +34,31 @@ MISTAKES = [
 
     # The value.
     ("a share has the wrong sign", "reading",
-     "Gaussian(0, 2 * winding)", "Gaussian(0, -2 * winding)", "contribution"),
+     "Gaussian(0, half_turns)", "Gaussian(0, -half_turns)", "contribution"),
     ("the sum leaves out an eighth pole", "reading",
      "sum_of(terms), integrate", "sum_of(terms[..min(terms.size, 7)]), integrate", "Reading.new"),
 
     # The log.
     ("a jump's size ignores where it began", "jumps",
-     "contribution(pole, to - from)", "contribution(pole, to)", "crossings"),
+     "contribution(pole, after.course.half_turns_per_level() * (to - from))",
+     "contribution(pole, after.course.half_turns_per_level() * to)", "crossings"),
     ("a new function's jump is backward", "jumps",
      "after.value.minus(before.value)", "before.value.minus(after.value)", "jumps_between"),
     ("a full log drops its newest", "jumps",
      "@jumps.remove_range(0, max(@jumps.size - most_kept, 0))",
      "@jumps.truncate(min(@jumps.size, most_kept))", "JumpLog.record"),
+
+    # The real line.
+    ("the arc adds the same below as above", "closing",
+     "half_turns(turn * residues)", "half_turns(along.direction() * residues)", "closing.tests",
+     "read_line"),
+    ("a pole with no choice can pinch the path", "line",
+     "chosen.has(:unset)", "chosen.all(choice => choice == :unset)", "line.tests", "Line.standing"),
+    ("the sampling stops short of infinity", "quadrature",
+     "middle + tails(factors)", "middle + tails(factors) * 0.999", "quadrature.tests"),
+    ("a detour swallows its neighbor", "detours", ".sqrt() / 2.0", ".sqrt() * 2.0", "detours.tests"),
+    ("the switch keeps a withheld value's log", "worksheet",
+     "{ @log = JumpLog() }", "{ @log.clear() }", "worksheet.tests", "Worksheet.show"),
 
     # From the scene to the page.
     ("reversing leaves the old path", "worksheet",
