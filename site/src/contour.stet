@@ -10,6 +10,21 @@ pub type Handles = List<Handle> where fewest_handles <= it.size <= most_handles
 // Reversing flips a flag and leaves the handles alone, so rounding can't nudge the curve.
 pub data Contour { handles: Handles, is_reversed: Bool = false }
 
+// Six smooth handles, evenly spaced, that go counterclockwise from the center's right.
+pub fn ring(center: Point, radius: Int) -> Handles {
+  (half, rise) = (radius / 2, ring_rise(radius))
+  offsets = [(radius, 0), (half, rise), (-half, rise), (-radius, 0), (-half, -rise), (half, -rise)]
+  offsets.map(((right, up)) => Handle { at: Point { x: center.x + right, y: center.y + up } })
+}
+
+// Says that all of a ring's handles would be on the board.
+pub fn ring_fits(center: Point, radius: Int) -> Bool {
+  center.x.abs() + radius <= board_x and center.y.abs() + ring_rise(radius) <= board_y
+}
+
+// The radius times sin 60°, to the nearest step.
+fn ring_rise(radius: Int) -> Int { (radius * 866_025 + 500_000) / 1_000_000 }
+
 fn curve_through(handles: [Handle]) -> List<Point> {
   var points = List<Point>()
   for index in 0..handles.size { points.append(span(handles, index)) }

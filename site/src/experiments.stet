@@ -1,8 +1,6 @@
 // The scenes that the page offers to start from, each with something to try.
-import math { tau }
-
 import ./complex { Complex }
-import ./contour { Contour }
+import ./contour { Contour, ring }
 import ./grid { Point }
 import ./line { Line }
 import ./marks { Index, Mark, Name, Order }
@@ -64,8 +62,8 @@ fn marks_for(experiment: Experiment) -> List<Mark> {
 
 fn handles_for(experiment: Experiment) -> List<Handle> {
   match experiment {
-    :jump | :cancel => ring(-0.8, 0.2, 1.4)
-    :double => ring(-2, 0.5, 1.2)
+    :jump | :cancel => ring(place(-0.8, 0.2), 1400)
+    :double => ring(place(-2, 0.5), 1200)
     :lorentzian => real_line_closed_through(2.6)
     :feynman => real_line_closed_through(-2.6)
     :causal => smooth([(-2.6, 0.3), (-1.5, -0.5), (1.5, 0.5), (2.4, 1.2), (0, 2.6)])
@@ -89,13 +87,6 @@ fn zero(index: Index, re: F64, im: F64) -> Mark {
 
 fn smooth(places: [(F64, F64)]) -> List<Handle> {
   places.map(((re, im)) => Handle { at: place(re, im) })
-}
-
-fn ring(re: F64, im: F64, radius: F64) -> List<Handle> {
-  List.filled_by(6, i => {
-    angle = tau * F64(i) / 6.0
-    Handle { at: place(re + radius * angle.cos(), im + radius * angle.sin()) }
-  })
 }
 
 fn real_line_closed_through(im: F64) -> List<Handle> {

@@ -1,0 +1,45 @@
+// The small circle that shows one pole's own contribution.
+import ./clearance { grazes }
+import ./contour { Contour, ring, ring_fits }
+import ./grid { Point }
+import ./marks { Mark, factors }
+import ./winding { winding_number }
+
+// A circle has this radius in grid steps, which is 0.5, unless something is in its way.
+const widest = 500
+
+// What leaves no room for a circle.
+pub type Obstacle = edge | other_pole
+
+// Rounded to whole steps, with a tie going down, half the distance is at least this radius.
+fn is_within_halfway(radius: Int, center: Point, other: Point) -> Bool {
+  (2 * radius - 1) * (2 * radius - 1) < center.squared_distance(other)
+}
+
+pub fn circle_around(center: Point, placed: [Mark]) -> Contour {
+  var others = List<Point>()
+  for at, power in factors(placed) {
+    if power < 0 and at != center { others.push(at) }
+  }
+
+  wanted = largest_radius(radius => others.all(at => is_within_halfway(radius, center, at)))
+  radius = min(wanted, largest_radius(radius => ring_fits(center, radius)))
+  circle = Contour { handles: ring(center, radius) }
+  path = circle.path()
+  if radius < wanted and grazes(path, center) { fail Obstacle.edge }
+
+  // The curve is worked out in floats and rounded to the grid, so its turns are counted to be sure.
+  if winding_number(path, center) != 1 or others.any(at => winding_number(path, at) != 0) {
+    fail Obstacle.other_pole
+  }
+
+  circle
+}
+
+fn largest_radius(is_allowed: fn(Int) -> Bool) -> Int {
+  for radius in reverse 1..=widest {
+    if is_allowed(radius) { return radius }
+  }
+
+  0
+}
