@@ -1,5 +1,6 @@
 // What the buttons and the keyboard can do. One table feeds both, so they can't disagree.
 import widgets/shortcuts { Keys }
+import widgets/toasts
 
 import ./bench
 import ./grip { snap_steps }
@@ -9,6 +10,7 @@ import ./pen
 import ./pointer
 import ./scene { Piece, Scene }
 import ./walk
+import ./wording
 
 pub table Command | label: Str                         | keys: Keys {
   add_pole        | "Add a pole"                       | "p"
@@ -18,6 +20,7 @@ pub table Command | label: Str                         | keys: Keys {
   walk            | "Walk it"                          | "w"
   real_line       | "Turn the real line on or off"     | "l"
   move_arc        | "Move the arc to the other side"   | "a"
+  circle          | "Circle it"                        | "o"
   add_handle      | "Add a handle after this one"      | "h"
   corner          | "Switch between corner and smooth" | "c"
   remove          | "Remove"                           | "delete"
@@ -42,6 +45,7 @@ pub fn is_available(command: Command) -> Bool {
   match command {
     :add_pole => bench.scene.free_name(:pole) is not none
     :add_zero => bench.scene.free_name(:zero) is not none
+    :circle => selected_pole() is not none and not bench.is_on_line
     :add_handle => bench.selected is some(:handle(_)) and bench.scene.contour.can_gain_handle()
     :corner => bench.selected is some(:handle(_))
     :remove => bench.selected is some(piece) and bench.scene.can_remove(piece)
@@ -64,6 +68,7 @@ pub fn run(command: Command) {
     :walk => walk.start_or_stop()
     :real_line => bench.commit(Scene { ..bench.scene, is_on_line: not bench.is_on_line })
     :move_arc => bench.commit(Scene { ..bench.scene, line: bench.scene.line.with_other_arc() })
+    :circle => circle_selected()
     :add_handle => add_handle()
     :corner => switch_corner()
     :remove => remove_selected()
@@ -82,6 +87,21 @@ fn add(kind: Kind) {
   bench.commit(Scene { ..bench.scene, marks: bench.scene.marks + [mark] })
   bench.select(:mark(name))
   Window.focus("plane")
+}
+
+fn selected_pole() -> Mark? {
+  some(:mark(name)) = bench.selected else return none
+  if name.kind == :pole { bench.scene.mark(name) } else { none }
+}
+
+fn circle_selected() {
+  pole = selected_pole() else return
+  next = bench.scene.circled(pole) catch obstacle {
+    toasts.show(wording.no_circle(pole.name, obstacle))
+    return
+  }
+
+  bench.commit(next)
 }
 
 fn add_handle() {

@@ -42,7 +42,8 @@ view Theory() {
     " (○) is one where it vanishes. "
     "Near a pole at a, f has a term R/(z − a), and R is its " <b>"residue"</b> ". "
     "Its " <b>"winding number"</b> " n counts the path’s counterclockwise turns around it. "
-    "Nothing else about the path matters, so you can bend it into any shape that suits you."
+    "Nothing else about the path matters, so you can bend it into any shape that suits you. "
+    "Select a pole and press " <b>"Circle it"</b> " to see what that one adds by itself."
   </p>
   <h3>"The real line"</h3>
   <p>

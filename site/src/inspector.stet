@@ -19,6 +19,7 @@ pub view Inspector() {
         <b class="name-{name.kind.name}">{wording.subject(name)}</b>
         <Place key={name.full()} piece={:mark(name)} at={mark.at}/>
         <OrderChoice mark={mark}/>
+        if name.kind == :pole { <CircleIt/> }
         <Remove/>
       }
       some(:handle(index)) if bench.scene.contour.handles.get(index) is some(handle) => {
@@ -106,6 +107,12 @@ view OrderChoice(mark: Mark) {
       }
     </div>
   </div>
+}
+
+view CircleIt() {
+  <button disabled={not commands.is_available(:circle)} on.click={commands.run(:circle)}>
+    "Circle it"
+  </button>
 }
 
 view Remove() {

@@ -1,4 +1,5 @@
 // What's on the board, and the changes that a person can make to it.
+import ./circling { circle_around }
 import ./contour { Contour }
 import ./experiments { Experiment }
 import ./grid { Point, nearest_on_board }
@@ -72,6 +73,12 @@ pub fn Scene.reversed(self) -> Scene {
 
   if @is_on_line { return Scene { ..self, line: @line.reversed() } }
   Scene { ..self, contour: @contour.reversed() }
+}
+
+// The scene with a circle around this pole as its closed path. It fails if there's no room for one.
+pub fn Scene.circled(self, pole: Mark) -> Scene {
+  if @is_on_line { return self }
+  Scene { ..self, contour: circle_around(pole.at, @marks) }
 }
 
 // The first name that isn't in use, or none if there's no room for another mark of this kind.

@@ -1,4 +1,5 @@
 // The sentences that the page builds from its results.
+import ./circling { Obstacle }
 import ./complex { Complex }
 import ./jumps { Cause, Jump }
 import ./marks { Name }
@@ -67,6 +68,13 @@ fn side(level: Int) -> Str {
 
 pub fn subject(name: Name) -> Text {
   "{if name.kind == :pole { "Pole" } else { "Zero" }} {name.short()}"
+}
+
+pub fn no_circle(pole: Name, obstacle: Obstacle) -> Text {
+  match obstacle {
+    :edge => "{subject(pole)} is too near the edge for a circle. Move it further in."
+    :other_pole => "{subject(pole)} is too near another pole for a circle. Move them apart."
+  }
 }
 
 pub fn effect(jump: Jump) -> Text {

@@ -1,0 +1,180 @@
+// Circle it, played on the page. The first six tests are the cases that it was specified by.
+import test_tabs { BrowserTab, css, open_tab, role, wait }
+
+import ./steps {
+  click_at, drag, drawn_path, first_value, flip_switch, logged, move_to, press_at, shown_value,
+  windings,
+}
+
+with test_tabs
+
+fn open_marks(marks: Str) -> BrowserTab { open_tab("/#{marks}_s.3000.0_s.0.2500_s.-3000.0_jump") }
+
+fn circle(tab: BrowserTab, pole: Str) {
+  tab.focus(role(:button, "Pole {pole}"))
+  tab.click(role(:button, "Circle it"))
+}
+
+// Wherever there's a value, the sampling has to agree with it.
+fn value(tab: BrowserTab) -> Text {
+  rows = tab.texts(css(".readout dd"))
+  expect rows[0] == rows[1] and tab.has_text(css(".verdict"), "They agree.")
+  shown_value(tab)
+}
+
+// These are places in the picture, where a unit is 100 and y points down.
+fn handles(tab: BrowserTab) -> List<Text> {
+  List.filled_by(tab.count(css(".knob")), index => {
+    shift = tab.attribute(role(:button, "Handle {index + 1}"), "transform") else panic("no place")
+    shift.replace("translate(", "").replace(")", "")
+  })
+}
+
+test "circling B shows its own contribution, and one undo brings back the old path" {
+  tab = open_tab("/")
+  (old_path, formula) = (drawn_path(tab), tab.texts(css(".formula")))
+  click_at(tab, 1, 1)
+  tab.click("Circle it")
+  expect handles(tab) == ["150 -100", "125 -143.3", "75 -143.3", "50 -100", "75 -56.7", "125 -56.7"]
+  expect windings(tab) == ["0", "+1", "0"] and value(tab) == "= (8 − 4i)π/5"
+  expect logged(tab).reversed() == [
+    "Pole A: winding +1 → 0. Jumped by (−2 − 4i)π/5",
+    "Pole B: winding 0 → +1. Jumped by (8 − 4i)π/5",
+  ]
+  expect tab.attribute(css(".selected"), "aria-label") == "Pole B"
+  expect tab.texts(css(".formula")) == formula
+  tab.click("Undo")
+  expect drawn_path(tab) == old_path and value(tab) == first_value and tab.is_disabled("Undo")
+}
+
+test "O turns a reversed circle counterclockwise, and a second O does nothing" {
+  tab = open_tab("/")
+  circle(tab, "B")
+  tab.click("Reverse")
+  expect value(tab) == "= (−8 + 4i)π/5" and logged(tab).size == 3
+  tab.press("o")
+  (path, log) = (drawn_path(tab), logged(tab))
+  expect log.size == 4 and log[0] == "Pole B: winding −1 → +1. Jumped by (16 − 8i)π/5"
+  tab.press("o")
+  expect drawn_path(tab) == path and logged(tab) == log and value(tab) == "= (8 − 4i)π/5"
+  tab.click("Undo")
+  expect value(tab) == "= (−8 + 4i)π/5"
+}
+
+test "a path that went twice around goes once, and the circle is kept in the address" {
+  tab = open_tab("/")
+  tab.type("Experiment", "5. Twice around")
+  circle(tab, "A")
+  expect value(tab) == "= 2πi" and logged(tab) == ["Pole A: winding +2 → +1. Jumped by −2πi"]
+  wait(300ms)
+  other = open_tab(tab.address())
+  expect handles(other).size == 6 and handles(other) == handles(tab) and value(other) == "= 2πi"
+}
+
+test "the circle goes halfway to a pole that's near" {
+  tab = open_marks("p.0.0.0.1_p.1.600.0.1")
+  circle(tab, "A")
+  expect handles(tab)[0] == "30 0" and value(tab) == "= −10πi/3"
+  circle(tab, "B")
+  expect handles(tab)[0] == "90 0" and value(tab) == "= 10πi/3"
+}
+
+test "poles at one place are circled as one" {
+  tab = open_marks("p.0.0.0.1_p.1.0.0.1_p.2.2000.0.1")
+  circle(tab, each("A", "B"))
+  expect handles(tab)[0] == "50 0" and value(tab) == "= −πi/2"
+  expect tab.texts(css(".halo")) == ["A+B ↺ +1", "C"]
+}
+
+test "a cancelled pole isn't in the way, and can be circled, but a zero can't" {
+  tab = open_marks("p.0.0.0.1_p.1.800.0.1_z.0.800.0.1")
+  circle(tab, "A")
+  expect handles(tab)[0] == "50 0" and value(tab) == "= 2πi"
+  circle(tab, "B")
+  expect handles(tab)[0] == "120 0" and value(tab) == "= 0"
+  circle(tab, "A")
+  tab.focus(role(:button, "Zero 1"))
+  tab.press("o")
+  expect not tab.is_visible("Circle it") and handles(tab)[0] == "50 0"
+}
+
+test "with a handle, the path or nothing selected, there's no button and O does nothing" {
+  tab = open_tab("/")
+  if each(some("Handle 1"), some("The path"), none) is some(piece) {
+    tab.focus(role(:button, piece))
+  }
+
+  tab.press("o")
+  expect not tab.is_visible("Circle it") and tab.is_disabled("Undo")
+}
+
+test "the circle is an ordinary path, which stays behind when its pole moves" {
+  tab = open_tab("/")
+  circle(tab, "B")
+  path = drawn_path(tab)
+  drag(tab, [(1, 1), (2, 1)])
+  expect drawn_path(tab) == path and value(tab) == "= 0"
+  drag(tab, [(1.5, 1), (2.6, 1)])
+  expect handles(tab)[0] == "260 -100" and windings(tab) == ["0", "+1", "0"]
+}
+
+test "the circle goes around a place that's just been typed" {
+  tab = open_tab("/")
+  click_at(tab, 1, 1)
+  tab.type("Re", "2.345")
+  tab.click("Circle it")
+  expect handles(tab)[0] == "284.5 -100" and windings(tab) == ["0", "+1", "0"]
+}
+
+test "O does nothing while a pole is being dragged" {
+  tab = open_tab("/")
+  path = drawn_path(tab)
+  press_at(tab, 1, 1)
+  move_to(tab, 2, 1)
+  tab.press("o")
+  tab.pointer_up()
+  expect drawn_path(tab) == path
+}
+
+test "Circle it is off while the real line is on" {
+  tab = open_tab("/")
+  path = drawn_path(tab)
+  flip_switch(tab)
+  tab.press_in(role(:button, "Pole B"), "o")
+  expect tab.is_disabled("Circle it") and tab.is_checked(role(:switch))
+  flip_switch(tab)
+  expect drawn_path(tab) == path and not tab.is_disabled("Circle it")
+}
+
+test "near the edge the circle is smaller, and can still be shared" {
+  tab = open_marks("p.0.3700.-2500.1")
+  circle(tab, "A")
+  expect handles(tab)[0] == "390 250" and value(tab) == "= 2πi"
+  wait(300ms)
+  expect handles(open_tab(tab.address())) == handles(tab)
+}
+
+test "where there's no room for a circle, the path stays and the page says why" {
+  tab = open_marks("p.0.3900.2900.1_p.1.0.1000.1_p.2.1.1000.1")
+  circle(tab, "A")
+  expect tab.is_visible("Pole A is too near the edge for a circle. Move it further in.")
+  circle(tab, "B")
+  expect tab.is_visible("Pole B is too near another pole for a circle. Move them apart.")
+  expect handles(tab).size == 3 and tab.is_disabled("Undo")
+}
+
+test "a circle between two poles that are very near is too close to both" {
+  tab = open_marks("p.0.0.-1000.1_p.1.150.-1000.1")
+  circle(tab, "A")
+  expect handles(tab)[0] == "7.5 100" and shown_value(tab) == "withheld" and logged(tab).is_empty()
+  expect tab.texts(css(".readout strong")) == ["The path is too close to poles A and B."]
+}
+
+test "the help lists O, and the button fits a phone" {
+  tab = open_tab("/")
+  tab.resize(390, 800)
+  circle(tab, "B")
+  expect not tab.overflows_horizontally(css("html, .inspector"))
+  tab.click("How it works")
+  expect tab.texts(css("dl.shortcuts"))[0].contains(" Circle it O ")
+}
