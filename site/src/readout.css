@@ -8,6 +8,7 @@
 
 /* The value has a line to itself, so that nothing shifts as it changes in length. */
 .formula { display: flex; flex-basis: 100%; align-items: center; gap: 8px; }
+.principal { margin-inline-end: -2px; text-decoration: none; }
 .sign { font-size: 2.1rem; line-height: 1; }
 .limits { display: flex; flex-direction: column-reverse; gap: 14px; margin-inline-start: -6px; font-size: 0.8rem; line-height: 1; }
 .above, .below { display: flex; flex-wrap: wrap; justify-content: center; padding: 1px 2px; }

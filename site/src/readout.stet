@@ -38,6 +38,9 @@ view Formula() {
   live below = notation.denominator(bench.function.factors)
 
   <div class="formula">
+    if bench.reading.terms.any(term => term.winding is :on_path(_)) {
+      <abbr class="principal" title="Principal value">"PV"</abbr>
+    }
     if bench.is_on_line { <Limits/> } else { <span class="sign">"∮"</span> }
     <div class="fraction">
       <div class="above"><Product factors={@above}/></div>

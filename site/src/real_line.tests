@@ -28,6 +28,8 @@ fn reasons(tab: BrowserTab) -> List<Text> { tab.texts(css(".readout strong")) }
 fn adds(tab: BrowserTab) -> List<Text> { tab.texts(css("tbody tr > :last-child")) }
 fn asks_for_symmetry(tab: BrowserTab) -> Bool { tab.has_text(css(".readout"), "symmetric limits") }
 
+fn signs(tab: BrowserTab) -> List<Text> { tab.texts(css(".formula > :is(.principal, .sign)")) }
+
 fn type_place(tab: BrowserTab, mark: Str, re: Str, im: Str) {
   tab.focus(role(:button, mark))
   for (field, number) in [("Re", re), ("Im", im)] {
@@ -97,6 +99,27 @@ test "a principal value lies halfway between the two detours, and it's all kept 
   other = open_tab(tab.address())
   expect other.is_checked(role(:switch)) and line(other) == "2π"
   expect other.texts(css(".line-panel [aria-pressed=true]")) == ["below", "−iε", "none"]
+}
+
+test "the integral is marked PV while a pole is on the path" {
+  tab = open_line("p.0.0.0.1.principal_p.1.0.1000.1")
+  expect signs(tab) == ["PV", "∫"] and line(tab) == "π"
+  tab.click("Pole A: −iε")
+  expect signs(tab) == ["∫"] and line(tab) == "2π"
+  tab.click("Pole B: principal value")
+  expect signs(tab) == ["∫"] and line(tab) == "2π"
+  tab.click("Pole A: principal value")
+  flip_switch(tab)
+  expect signs(tab) == ["∮"]
+}
+
+test "the PV mark follows the windings, and not the choices or the value" {
+  double = open_line("p.0.0.0.2.principal_p.1.0.1000.1")
+  expect windings(double)[0] == "on the path" and line(double) == "withheld"
+  expect signs(double) == ["PV", "∫"]
+  for other in ["z.0.0.0.1", "p.2.0.0.1.plus", "p.2.0.0.1"] {
+    expect signs(open_line("p.0.0.0.1.principal_p.1.0.1000.1_{other}")) == ["∫"]
+  }
 }
 
 test "a double pole has no principal value until a zero makes it simple" {

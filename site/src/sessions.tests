@@ -66,6 +66,7 @@ fn Session.look(edit self) {
   expect blamed(@tab) == in_the_way
 
   expect @tab.has_text(css(".readout"), "doesn’t fall off") == now.fails_to_fall_off()
+  expect @tab.is_visible("PV") == poles.any(pole => pole.winding == "on the path")
 
   if in_the_way.is_empty() and not now.fails_to_fall_off() {
     course: Course = if now.line is some(along) { :line(along) } else { :closed(now.path) }
