@@ -23,7 +23,7 @@ pub table prompt(experiment: Experiment) -> Str {
   :jump       => "Bend the white path all you like, and the integral won’t budge. Now pull it over pole B. What happens when all three poles are inside?"
   :lorentzian => "The integral of 1/(x² + 1) along the whole real line is π. Close the path with an arc, which adds nothing once it’s large, and pole A hands you the answer."
   :feynman    => "Feynman’s iε nudges the poles of a particle’s energy off the real line. Pull the bottom handle to the top, to close the path above: another pole, the same answer."
-  :causal     => "Here ε has shrunk to nothing, and A’s −iε and B’s +iε are Feynman’s choices. Give both −iε for the retarded propagator, or both +iε for the advanced one."
+  :causal     => "A and B have Feynman’s choices. Give both −iε (retarded) or both +iε (advanced). Either gives 0, since the arc can close on the side that has no poles."
   :twice      => "This path circles A twice, so A’s residue counts twice. Drag A out through one loop and then the other, or reverse the path."
   :eight      => "The residues of A and B are opposite, so a plain loop around both gives 0. These two lobes turn opposite ways, so here they add up."
   :cancel     => "Drag zero 1 toward pole A, and watch A’s residue fade. Drop it on top and the pole is gone, so the path can run right through."

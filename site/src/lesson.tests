@@ -40,6 +40,9 @@ test "the retarded and advanced choices give 0, and the closed path is Feynman's
   tab.click("Pole A: +iε")
   tab.click("Pole B: +iε")
   expect windings(tab) == ["+1", "+1"] and shown_value(tab) == "= 0"
+  expect tab.has_text(css(".lesson"), "0, since the arc can close on the side that has no poles.")
+  tab.click("Close below")
+  expect windings(tab) == ["0", "0"] and shown_value(tab) == "= 0"
   flip_switch(tab)
   expect windings(tab) == ["0", "+1"] and shown_value(tab) == "= −2πi/3"
 }
