@@ -1,4 +1,4 @@
-.inspector { display: flex; flex-wrap: wrap; align-items: center; gap: 6px 16px; min-height: 36px; }
+.inspector { display: flex; flex-wrap: wrap; align-items: center; gap: 6px 10px; min-height: 36px; }
 label, .order { display: flex; align-items: center; gap: 6px; font-weight: normal; }
 input:not([type="checkbox"]) { width: 5rem; }
 p { margin: 0; }
