@@ -8,7 +8,7 @@ import ./grid { Point, nearest_on_board }
 import ./helpers { point }
 import ./jumps { JumpLog, Snapshot }
 import ./line { Choice }
-import ./marks { Name, Order }
+import ./marks { Mark, Name, Order }
 import ./notation
 import ./rational { Rational }
 import ./sight { Sight }
@@ -250,4 +250,31 @@ test "the results fit the picture all through a random session on the real line"
   var dice = random.new(each(1..=4)), session = Session()
   for _ in 0..3 { session.play(:next_experiment) }
   for _ in 0..40 { session.play(some_line_step(edit dice, session.seen)) }
+}
+
+// Presses O on a pole. The picture's own angles then have to show one turn around it, and no other.
+fn Session.circle(edit self, pole: Mark) {
+  before = copy @seen
+  @play(:key_on(pole.name, "o"))
+  expect @seen.marks == before.marks and @seen.line == before.line
+  expect @tab.attribute(css(".selected"), "aria-label") == wording.subject(pole.name)
+  if before.line is not none or pole.at.x.abs() > 3790 or pole.at.y.abs() > 2790 { return }
+
+  expect @seen.handles == 6 and @seen.path[0].y == pole.at.y and @seen.path[0].x > pole.at.x
+  for other in @seen.poles().filter(other => not other.is_blamed) {
+    expect other.winding == if other.name.contains(pole.name.short()) { "+1" } else { "0" }
+  }
+}
+
+test "the results fit the picture all through a random session of circling poles" {
+  set_time_limit(240s)
+  var dice = random.new(each(1..=3)), session = Session()
+  for _ in 0..40 {
+    poles = session.seen.marks.filter(mark => mark.name.kind == :pole)
+    match (dice.below(16), poles.get(dice.below(max(poles.size, 1)))) {
+      (0..=5, some(pole)) => session.circle(pole)
+      (6, _) => session.play(:key("l"))
+      else => session.play(some_step(edit dice, session.seen))
+    }
+  }
 }
