@@ -51,7 +51,10 @@ view Theory() {
     "the loop. A pole that’s on the axis needs a choice. With "
     <b>"+iε"</b>
     " it counts as above, and with "
-    <b>"−iε"</b> " as below. Its " <b>"principal value"</b> " is halfway between the two, and is marked PV."
+    <b>"−iε"</b>
+    " as below. Its "
+    <b>"principal value"</b>
+    " is halfway between the two, and is marked PV."
   </p>
   <h3>"Reading the picture"</h3>
   <ul>

@@ -77,6 +77,11 @@ pub fn Scene.reversed(self) -> Scene {
 
 // The scene with a circle around this pole as its closed path. It fails if there's no room for one.
 pub fn Scene.circled(self, pole: Mark) -> Scene {
+  // Only the closed path changes, and not even that while the line is on.
+  claim if succeeds { result == Scene { ..self, contour: result.contour } }
+  claim if @is_on_line { succeeds and result == self }
+  claim if succeeds and not @is_on_line { result.contour == circle_around(pole.at, @marks) }
+
   if @is_on_line { return self }
   Scene { ..self, contour: circle_around(pole.at, @marks) }
 }
