@@ -60,6 +60,22 @@ MISTAKES = [
     ("the switch keeps a withheld value's log", "worksheet",
      "{ @log = JumpLog() }", "{ @log.clear() }", "worksheet.tests", "Worksheet.show"),
 
+    ("PV needs every pole to be on the path", "readout",
+     "terms.any(term =>", "terms.all(term =>", "real_line.tests"),
+
+    # Circling a pole.
+    ("a cancelled pole is in a circle's way", "circling",
+     "power_at(placed, at) < 0", "power_at(placed, at) <= 0", "circling.tests", "other_poles"),
+    ("a circle shrinks too soon at the top", "contour",
+     "center.y.abs() + ring_rise(radius)", "center.y.abs() + radius", "circling.tests"),
+    ("a circle keeps the old path's direction", "scene",
+     "contour: circle_around(pole.at, @marks)",
+     "contour: Contour { ..circle_around(pole.at, @marks), is_reversed: @contour.is_reversed }",
+     "circle_it.tests", "Scene.circled"),
+    ("O circles a zero", "commands",
+     "if name.kind == :pole { bench.scene.mark(name) } else { none }", "bench.scene.mark(name)",
+     "circle_it.tests"),
+
     # From the scene to the page.
     ("reversing leaves the old path", "worksheet",
      "next.contour != @scene.contour", "next.contour.handles != @scene.contour.handles",
