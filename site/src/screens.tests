@@ -1,7 +1,11 @@
-// The page on small screens, which is mostly phones.
+// The page on touch screens of every shape, from 320 pixels each way.
+import random
 import test_tabs { BoundingBox, BrowserTab, css, open_blank_tab, role }
 
 import ./experiments { Experiment }
+import ./helpers { some_line_scene, some_scene }
+import ./link
+import ./scene { Scene }
 
 with test_tabs
 
@@ -29,5 +33,43 @@ test "Next is on a phone's screen in each experiment, with a pole selected or no
     }
 
     phone.tab.tap(role(:button, "Next"))
+  }
+}
+
+fn Screen.resize(edit self, width: Int, height: Int) {
+  @tab.resize(width, height)
+  (@width, @height) = (F64(width), F64(height))
+}
+
+// The extremes, the common phones and tablets, and then some at random.
+fn some_sizes(edit dice: random.Rng) -> List<(Int, Int)> {
+  var sizes: List<(Int, Int)> = [(320, 320), (320, 1200), (1600, 320), (480, 320), (568, 320)]
+  sizes += [(360, 800), (667, 375), (844, 390), (768, 1024), (1024, 600), (1024, 768)]
+  for _ in 0..8 { sizes.push((320 + dice.below(800), 320 + dice.below(500))) }
+  sizes
+}
+
+// A scene of up to 16 marks. An odd seed's is on the real line.
+fn crowded_screen(seed: Int) -> Screen {
+  var dice = random.new(seed)
+  (marks, line) = some_line_scene(edit dice)
+  shown = Scene { ..some_scene(edit dice), marks, line, is_on_line: seed % 2 == 1 }
+  touch_screen(320, 320, "/#{link.encode(shown)}")
+}
+
+test "on any screen, nothing runs off the side" {
+  set_time_limit(180s)
+  seed = each(0..4)
+  var dice = random.new(seed), screen = crowded_screen(seed)
+  screen.tab.focus(role(:button, "Pole A"))
+  screen.tab.click("Copy a link")
+  for has_help in [false, true] {
+    if has_help { screen.tab.click("How it works") }
+    for (width, height) in some_sizes(edit dice) {
+      screen.resize(width, height)
+      expect not screen.tab.overflows_horizontally(css("html, .panel, .inspector, dialog"))
+      parts = screen.tab.bounding_boxes(css("button, input, select, #plane, .toast, dialog"))
+      expect parts.all(box => screen.spans(box))
+    }
   }
 }
