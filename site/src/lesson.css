@@ -1,4 +1,4 @@
-.picker { display: flex; gap: 6px; }
+.picker { display: flex; min-width: 0; gap: 6px; }
 select { flex: 1; min-width: 0; }
 
 /* Each prompt gets two lines, so that the plane stays put from one experiment to the next. */
