@@ -1,11 +1,12 @@
 // The page on touch screens of every shape, from 320 pixels each way.
 import random
-import test_tabs { BoundingBox, BrowserTab, css, open_blank_tab, role }
+import test_tabs { BoundingBox, BrowserTab, css, open_blank_tab, role, wait }
 
 import ./experiments { Experiment }
 import ./helpers { some_line_scene, some_scene }
 import ./link
 import ./scene { Scene }
+import ./steps { first_value, shown_value }
 
 with test_tabs
 
@@ -72,4 +73,67 @@ test "on any screen, nothing runs off the side" {
       expect parts.all(box => screen.spans(box))
     }
   }
+}
+
+fn Screen.shows(self, selector: Str) -> Bool {
+  box = @tab.bounding_box(css(selector))
+  @spans(box) and box.y >= 0.0 and box.y + box.height <= @height
+}
+
+fn Screen.scrolled(self) -> F64 { -@tab.bounding_box(css("html")).y }
+
+fn Screen.scroll_to(self, pixels: F64) {
+  @tab.scroll_by(css("html"), 0, pixels - @scrolled())
+  wait(500ms)
+}
+
+// Scrolls as far as puts the lowest of these at the foot of the screen.
+fn Screen.can_show(self, selectors: [Str]) -> Bool {
+  @scroll_to(0.0)
+  boxes = selectors.map(selector => @tab.bounding_box(css(selector)))
+  lowest = boxes.map(box => box.y + box.height).max() else panic("there's nothing to show")
+  @scroll_to((lowest - @height).ceil())
+  selectors.all(selector => @shows(selector))
+}
+
+const finger_width = 44.0
+
+// Swipes from the middle of the widest strip that's off the plane, toward the page's further end.
+fn Screen.expect_a_swipe_to_scroll(self) {
+  plane = @tab.bounding_box(css("#plane"))
+  above = plane.y.clamp(0.0, @height)
+  below = (@height - plane.y - plane.height).clamp(0.0, @height)
+  right = @width - plane.x - plane.width
+  strips = [
+    (above, @width / 2.0, above / 2.0),
+    (below, @width / 2.0, @height - below / 2.0),
+    (right, @width - right / 2.0, @height / 2.0),
+  ]
+  (room, x, y) = strips.max_by(strip => strip.0) else panic("there are three")
+  expect room >= finger_width
+
+  (before, length) = (@scrolled(), @tab.bounding_box(css("html")).height - @height)
+  @tab.finger_down(css("html"), x, before + y)
+  @tab.finger_move(css("html"), x, before + y + if before < length / 2.0 { -80.0 } else { 80.0 })
+  @tab.finger_up()
+  wait(500ms)
+  expect @scrolled() != before or length < 1.0
+  expect @tab.is_disabled("Undo")
+}
+
+test "a phone on its side shows the board with the value, and can be scrolled from anywhere" {
+  set_time_limit(120s)
+  (width, height) = each((844, 390), (667, 375))
+  phone = touch_screen(width, height)
+  for pixels in [217.0, 0.0, 100.0, 400.0, 5000.0] {
+    phone.scroll_to(pixels)
+    phone.expect_a_swipe_to_scroll()
+    expect shown_value(phone.tab) == first_value
+  }
+
+  expect phone.can_show(["#plane", ".value"])
+  phone.tab.finger_down(css("#plane"), -300, 200)
+  phone.tab.finger_move(css("#plane"), -100, 100)
+  phone.tab.finger_up()
+  expect shown_value(phone.tab) == "= (8 − 4i)π/5"
 }
