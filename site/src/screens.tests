@@ -113,8 +113,9 @@ fn Screen.expect_a_swipe_to_scroll(self) {
   expect room >= finger_width
 
   (before, length) = (@scrolled(), @tab.bounding_box(css("html")).height - @height)
+  end = if before < length / 2.0 { max(y - 80.0, 1.0) } else { min(y + 80.0, @height - 1.0) }
   @tab.finger_down(css("html"), x, before + y)
-  @tab.finger_move(css("html"), x, before + y + if before < length / 2.0 { -80.0 } else { 80.0 })
+  @tab.finger_move(css("html"), x, before + end)
   @tab.finger_up()
   wait(500ms)
   expect @scrolled() != before or length < 1.0
@@ -136,4 +137,30 @@ test "a phone on its side shows the board with the value, and can be scrolled fr
   phone.tab.finger_move(css("#plane"), -100, 100)
   phone.tab.finger_up()
   expect shown_value(phone.tab) == "= (8 − 4i)π/5"
+}
+
+test "on any screen, the whole board fits, and a finger can scroll without changing the scene" {
+  set_time_limit(240s)
+  seed = each(4, 5)
+  var dice = random.new(seed), screen = crowded_screen(seed)
+  screen.tab.focus(role(:button, "Pole A"))
+  for (width, height) in some_sizes(edit dice) {
+    screen.resize(width, height)
+    expect screen.can_show(["#plane"])
+
+    // There's least room when the plane is in the middle.
+    plane = screen.tab.bounding_box(css("#plane"))
+    screen.scroll_to(screen.scrolled() + plane.y + (plane.height - screen.height) / 2.0)
+    screen.expect_a_swipe_to_scroll()
+  }
+}
+
+test "any phone on its side shows the board with the value, however crowded the scene" {
+  set_time_limit(120s)
+  var phone = crowded_screen(each(6, 7))
+  phone.tab.focus(role(:button, "Pole A"))
+  for (width, height) in [(568, 320), (640, 360), (740, 320), (932, 430), (1000, 450)] {
+    phone.resize(width, height)
+    expect phone.can_show(["#plane", ".value"])
+  }
 }
