@@ -22,4 +22,20 @@ main {
   main { grid-template-columns: minmax(0, 1fr); gap: 12px; }
   .stage { position: static; }
   h1 { font-size: 1.3rem; }
+
+  /* A swipe on the plane doesn't scroll, so it always leaves room for a finger above or below. */
+  .stage > :global(.plane) { width: min(100%, (100svh - 96px) * 4 / 3); margin-inline: auto; }
+}
+
+/* On a phone on its side, or in any window as low, the plane stays in view, and what would be under
+   it scrolls by on its right. The 68px is for a row of tools above. */
+@media (height < 580px) and (width >= 560px) and (aspect-ratio > 4 / 3) {
+  main {
+    grid-template-columns: minmax(0, calc((100svh - 68px) * 4 / 3)) minmax(280px, 1fr);
+    gap: 8px 12px;
+  }
+
+  .stage { display: contents; }
+  .stage > :global(:is(.lesson, .toolbar)) { grid-column: 1 / -1; }
+  .stage > :global(.plane) { position: sticky; top: 10px; grid-row: span 2; align-self: start; width: 100%; }
 }
