@@ -5,17 +5,9 @@ import test_tabs { BrowserTab, css, open_tab, role, wait }
 import ./grid { Point }
 import ./helpers { some_scene }
 import ./link
+import ./steps { tab_to }
 
 with test_tabs
-
-fn tab_to(tab: BrowserTab, target: Str) {
-  for _ in 0..80 {
-    if tab.is_focused(target) { return }
-    tab.press("tab")
-  }
-
-  panic("the Tab key never got there")
-}
 
 test "the keys can change the order of a pole that isn't the last mark" {
   tab = open_tab("/")

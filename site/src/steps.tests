@@ -23,6 +23,15 @@ pub fn drag(tab: BrowserTab, places: [(F64, F64)]) {
   tab.pointer_up()
 }
 
+pub fn tab_to(tab: BrowserTab, target: Str) {
+  for _ in 0..80 {
+    if tab.is_focused(target) { return }
+    tab.press("tab")
+  }
+
+  panic("the Tab key never got there")
+}
+
 pub fn shown_value(tab: BrowserTab) -> Text { tab.texts(css(".value")).join("") }
 pub fn windings(tab: BrowserTab) -> List<Text> { tab.texts(css("tbody tr > :nth-child(2)")) }
 
