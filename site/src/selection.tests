@@ -1,7 +1,10 @@
 // What's selected, and what the keys and a tap then do.
+import random
 import test_tabs { BrowserTab, css, open_tab, role }
 
+import ./sight { Sight }
 import ./steps { drawn_path, first_value, shown_value, tab_to }
+import ./wording
 
 with test_tabs
 
@@ -36,4 +39,83 @@ test "undo and redo leave a pole selected, unless it's gone" {
 
   for key in ["p", "ctrl+z", "delete"] { tab.press(key) }
   expect marked(tab) is none and tab.count(css(".marker")) == 4 and not tab.is_disabled("Redo")
+}
+
+// `id` stays with a piece for as long as it lasts, even if a handle's number changes.
+data Seen { id: Text, name: Text, look: Text }
+
+// The marks and then the handles, as they're drawn. The handles have these ids, in order.
+fn pieces(tab: BrowserTab, ids: [Text]) -> List<Seen> {
+  var seen = Sight(tab).marks.map(mark => {
+    name = wording.subject(mark.name)
+    Seen { id: name, name, look: "{mark.at.x} {mark.at.y}" }
+  })
+
+  expect tab.count(css(".knob")) == ids.size
+  for index, id in ids {
+    knob = ":nth-child({index + 1} of .knob)"
+    place = tab.attribute(css(knob), "transform") else panic("a handle has no place")
+    rounding = tab.attribute(css("{knob} rect"), "rx") else panic("a handle has no shape")
+    seen.push(Seen { id, name: "Handle {index + 1}", look: "{place} {rounding}" })
+  }
+
+  seen
+}
+
+fn handle_ids(seen: [Seen]) -> List<Text> {
+  seen.filter(piece => piece.name.starts_with("Handle")).map(piece => piece.id)
+}
+
+const piece_keys: List<Text> = ["o", "h", "h", "c", "delete", "backspace", "left", "shift+up"]
+const other_keys: List<Text> = ["escape", "ctrl+z", "ctrl+z", "ctrl+z", "ctrl+shift+z", "p"]
+
+test "in a random session, a key acts only on what's marked, and undo keeps that marked" {
+  set_time_limit(240s)
+  var dice = random.new(each(1..=4))
+  tab = open_tab("/")
+  var now = pieces(tab, List.filled_by(6, i => "first {i}"))
+  var past = List<List<Seen>>(), future = List<List<Seen>>()
+  for step in 0..60 {
+    if dice.below(3) == 0 {
+      name = now.get(dice.below(now.size + 1))?.name else "The path"
+      tab.focus(role(:button, name))
+    }
+
+    (before, was_marked) = (copy now, marked(tab))
+    target = before.first_where(piece => piece.name == was_marked)
+    keys = if dice.below(2) == 0 { piece_keys } else { other_keys }
+    key = keys[dice.below(keys.size)]
+    path = drawn_path(tab)
+    tab.press(key)
+
+    if key is "ctrl+z" | "ctrl+shift+z" {
+      edit ahead = if key == "ctrl+z" { past } else { future }
+      now = ahead.pop() else continue
+      if key == "ctrl+z" { future.push(before) } else { past.push(before) }
+      expect pieces(tab, handle_ids(now)) == now
+      kept = now.first_where(piece => piece.id == target?.id)?.name
+      expect marked(tab) == if target is none { was_marked } else { kept }
+      continue
+    }
+
+    var ids = handle_ids(before)
+    if target is some(piece) and ids.find(piece.id) is some(index) {
+      if key == "h" { ids.insert(index + 1, "added {step}") }
+      if key is "delete" | "backspace" and ids.size > 3 { _ = ids.remove(index) }
+    }
+
+    is_circled = key == "o" and target?.name.starts_with("Pole") == true
+    if is_circled and drawn_path(tab) != path { ids = List.filled_by(6, i => "circle {step} {i}") }
+    now = pieces(tab, ids)
+    if now == before { continue }
+    past.push(before)
+    future.clear()
+
+    expect key == "p" or was_marked is not none
+    moves_path = is_circled or (was_marked == "The path" and key is "left" | "shift+up")
+    for piece in before.filter(piece => piece != target) {
+      if moves_path and piece.name.starts_with("Handle") { continue }
+      expect now.any(later => later.id == piece.id and later.look == piece.look)
+    }
+  }
 }
