@@ -81,7 +81,7 @@ MISTAKES = [
      "next.contour != @scene.contour", "next.contour.handles != @scene.contour.handles",
      "Worksheet.show"),
     ("a cancelled drag empties the log", "bench",
-     "restore(@before_drag.take()", "start_afresh(@before_drag.take()", "sessions.tests"),
+     "show(before)", "start_afresh(before)", "sessions.tests"),
     ("starting over keeps the log", "bench",
      "@history.record(@scene) }\n  start_afresh(next)", "@history.record(@scene) }\n  show(next)",
      "lesson.tests"),

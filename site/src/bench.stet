@@ -70,16 +70,19 @@ pub fn preview(next: Scene) {
   if next != @scene { show(next) }
 }
 
-pub fn drop_preview() { restore(@before_drag.take() else return) }
+pub fn drop_preview() {
+  before = @before_drag.take() else return
+  @selected = none
+  show(before)
+}
 
 pub fn keep_preview() {
   before = @before_drag.take() else return
   if before != @scene { @history.record(before) }
 }
 
-// What was selected may not be in the other scene.
 fn restore(other: Scene) {
-  @selected = none
+  if @selected is some(piece) { @selected = @scene.same_piece_in(other, piece) }
   show(other)
 }
 

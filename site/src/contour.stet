@@ -61,6 +61,22 @@ pub fn Contour.shift(edit self, right: Int, up: Int) {
   })
 }
 
+// Finds a handle in a contour that's one change away. Its index shifts if an earlier handle was
+// added or removed, and it's gone if it was itself, or if the whole path was replaced.
+pub fn Contour.same_handle_in(self, other: Contour, index: Size) -> Size? {
+  (mine, theirs) = (@handles, other.handles)
+  for shifted in [index, index + theirs.size - mine.size] {
+    if shifted >= 0 and theirs.get(shifted) == mine[index] { return shifted }
+  }
+
+  // The handle has changed, either alone or because the path slid.
+  if mine.size != theirs.size { return none }
+  var edited = self, slid = self
+  edited.handles[index] = theirs[index]
+  slid.shift(theirs[0].at.x - mine[0].at.x, theirs[0].at.y - mine[0].at.y)
+  if other == edited or other == slid { index } else { none }
+}
+
 // A point of the curve, and the handle that it comes after.
 pub data Spot { at: Point, after: Size }
 

@@ -232,7 +232,6 @@ view Selectable(piece: Piece, label: Str, children: view(), ...g) {
     tabindex="0"
     aria-label={label}
     on.focus={bench.select(piece)}
-    on.keydown={bench.select(piece)}
   >
     children()
   </g>

@@ -34,6 +34,23 @@ pub fn Scene.place_of(self, piece: Piece) -> Point? {
   }
 }
 
+// Finds one of this scene's pieces in a scene that's one undo or redo away, if it's still there.
+pub fn Scene.same_piece_in(self, other: Scene, piece: Piece) -> Piece? {
+  claim if result is some(found) { other.place_of(found) is not none }
+  claim if piece is not :handle(_) {
+    is_there = other.experiment == @experiment and other.place_of(piece) is not none
+    result == if is_there { some(piece) } else { none }
+  }
+
+  if other.experiment != @experiment { return none }
+  found: Piece = match piece {
+    :handle(index) => :handle(try @contour.same_handle_in(other.contour, index))
+    else => piece
+  }
+
+  if other.place_of(found) is none { none } else { found }
+}
+
 pub fn Scene.move_by(edit self, piece: Piece, right: Int, up: Int) {
   claim if @is_on_line { @contour == old @contour }
 

@@ -119,3 +119,30 @@ test "in a random session, a key acts only on what's marked, and undo keeps that
     }
   }
 }
+
+test "undo keeps a handle selected under its new number, and selects no other in its place" {
+  tab = open_tab("/")
+  tab.press_in(role(:button, "Handle 2"), "h")
+  tab.press("ctrl+z")
+  expect marked(tab) is none
+  tab.press_in(role(:button, "Handle 5"), "ctrl+shift+z")
+  expect marked(tab) == "Handle 6" and tab.value("Re") == "-1.5"
+
+  tab.press_in(role(:button, "The path"), "left")
+  tab.press_in(role(:button, "Handle 1"), "ctrl+z")
+  expect marked(tab) == "Handle 1" and tab.value("Re") == "0.6"
+
+  tab.click("Start this one over")
+  tab.press_in(role(:button, "Pole B"), "o")
+  tab.press_in(role(:button, "Handle 1"), "ctrl+z")
+  expect marked(tab) is none and tab.count(css(".knob")) == 6
+}
+
+test "undo deselects a pole when it goes to another experiment, and a handle on the real line" {
+  (tab, leaves_experiment) = (open_tab("/"), each(true, false))
+  for key in ["l", "l"] { tab.press(key) }
+  if leaves_experiment { tab.click("Next") }
+  tab.press_in(role(:button, if leaves_experiment { "Pole A" } else { "Handle 1" }), "ctrl+z")
+  tab.press("delete")
+  expect marked(tab) is none and tab.count(css(".marker")) == 4 and not tab.is_disabled("Redo")
+}
