@@ -1,9 +1,9 @@
 // What's selected, and what the keys and a tap then do.
 import random
-import test_tabs { BrowserTab, css, open_tab, role }
+import test_tabs { BrowserTab, css, open_tab, role, wait }
 
 import ./sight { Sight }
-import ./steps { drawn_path, first_value, shown_value, tab_to }
+import ./steps { drag, drawn_path, first_value, shown_value, tab_to }
 import ./wording
 
 with test_tabs
@@ -145,4 +145,33 @@ test "undo deselects a pole when it goes to another experiment, and a handle on 
   tab.press_in(role(:button, if leaves_experiment { "Pole A" } else { "Handle 1" }), "ctrl+z")
   tab.press("delete")
   expect marked(tab) is none and tab.count(css(".marker")) == 4 and not tab.is_disabled("Redo")
+}
+
+// Presses at the first place and lets go at the last, with a finger or the mouse.
+fn touch(tab: BrowserTab, is_finger: Bool, places: [(F64, F64)]) {
+  if not is_finger { return drag(tab, places) }
+  tab.finger_down(css("#plane"), places[0].0 * 100.0, places[0].1 * -100.0)
+  for (re, im) in places[1..] { tab.finger_move(css("#plane"), re * 100.0, im * -100.0) }
+  tab.finger_up()
+}
+
+test "a click or a tap selects a cancelled pole, which can then be circled or dragged" {
+  (tab, is_finger) = (open_tab("/"), each(false, true))
+  tab.type("Experiment", "7. Cancel a pole")
+  touch(tab, is_finger, [(1, 1.5), (-1, 0)])
+  expect marked(tab) == "Zero 1"
+  wait(300ms)
+  address = tab.address()
+  touch(tab, is_finger, [(-1, 0)])
+  wait(300ms)
+  expect marked(tab) == "Pole A" and tab.address() == address
+
+  tab.click("Circle it")
+  expect tab.attribute("Handle 1", "transform") == "translate(-50 0)" and shown_value(tab) == "= 0"
+  touch(tab, is_finger, [(-1, 0)])
+  expect marked(tab) == "Zero 1"
+  touch(tab, is_finger, [(-1, 0)])
+  touch(tab, is_finger, [(-1, 0), (-3, 0)])
+  expect tab.attribute(css(".selected.pole"), "transform") == "translate(-300 0)"
+  expect tab.attribute(css(".marker.zero"), "transform") == "translate(-100 0)"
 }
