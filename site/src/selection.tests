@@ -175,3 +175,35 @@ test "a click or a tap selects a cancelled pole, which can then be circled or dr
   expect tab.attribute(css(".selected.pole"), "transform") == "translate(-300 0)"
   expect tab.attribute(css(".marker.zero"), "transform") == "translate(-100 0)"
 }
+
+test "taps reach each piece at a place in turn, and change nothing else" {
+  set_time_limit(120s)
+  seed = each(0..8)
+  var dice = random.new(seed)
+  (is_finger, is_on_line) = (seed % 2 == 0, seed % 4 == 3)
+
+  // Each piece is at 1 + i, or else just beside it, where the taps mustn't stray.
+  var words = List<Text>(), stacked: List<Text> = []
+  for name in ["Pole A", "Zero 1", "Pole B", "Zero 2", "Handle 1", "Handle 2", "Handle 3"] {
+    x = if name == "Pole A" or dice.below(3) > 0 { 1000 } else { 1100 }
+    is_handle = name.starts_with("Handle")
+    if x == 1000 and not (is_handle and is_on_line) { stacked.push(name) }
+    kind = if name.starts_with("Pole") { "p" } else { "z" }
+    words.push(if is_handle { "s.{x}.1000" } else { "{kind}.{words.size / 2}.{x}.1000.1" })
+  }
+
+  tab = open_tab("/#{words.join("_")}_s.-2000.0{if is_on_line { "_line" } else { "" }}_jump")
+  if not is_on_line { tab.focus(role(:button, "The path")) }
+  var reached = List<Text>()
+  for _ in 0..2 * stacked.size {
+    touch(tab, is_finger, [(1, 1)])
+    reached.push(marked(tab) else "nothing")
+  }
+
+  expect reached[..stacked.size].sorted() == stacked.sorted()
+  expect reached[..stacked.size] == reached[stacked.size..] and tab.is_disabled("Undo")
+
+  touch(tab, is_finger, [(1, 1), (3, -2)])
+  expect marked(tab) == reached.last()
+  expect tab.count(css("#plane > [transform='translate(100 -100)'][role]")) == stacked.size - 1
+}
