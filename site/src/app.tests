@@ -30,6 +30,7 @@ test "the help lists the keys, which do nothing while it's open" {
   tab = open_tab("/")
   tab.click("How it works")
   expect tab.has_text(css("dl.shortcuts"), "Reverse")
+  expect tab.has_text(css("dialog"), "click or tap there again to select the next.")
   tab.press("r")
   tab.click("Close")
   expect tab.count(css("dialog")) == 0 and shown_value(tab) == first_value

@@ -18,11 +18,11 @@ pub data Grip {
 
 // `reach` is how far from a piece a press can be and still take it. A press that's near nothing
 // takes the whole path, or nothing if that's the real line.
-pub fn Grip.new(start: Scene, at: Point, reach: Int, selected: Piece?) -> Grip {
+pub fn Grip.new(start: Scene, at: Point, reach: Int, preferred: Piece?) -> Grip {
   claim if start.is_on_line { result.scene == start }
 
   var grip = Grip { scene: start, piece: :path, pressed_at: at }
-  if nearest_piece(start, at, reach, selected) is some(piece) { return Grip { ..grip, piece } }
+  if nearest_piece(start, at, reach, preferred) is some(piece) { return Grip { ..grip, piece } }
   if start.is_on_line { return Grip { ..grip, piece: none } }
 
   spot = start.contour.nearest_spot(at)
@@ -33,15 +33,26 @@ pub fn Grip.new(start: Scene, at: Point, reach: Int, selected: Piece?) -> Grip {
   grip
 }
 
-// Of several pieces at one place, this prefers the selected one, and then the latest mark.
-fn nearest_piece(among: Scene, at: Point, reach: Int, selected: Piece?) -> Piece? {
-  var places: List<(Piece, Point)> =
+// Of several pieces at one place, this takes the preferred one, or else the first.
+fn nearest_piece(among: Scene, at: Point, reach: Int, preferred: Piece?) -> Piece? {
+  near = places(among).filter(((_, place)) => place.is_within(reach, at))
+  (try near.min_by(((piece, place)) => (place.squared_distance(at), preferred != piece))).0
+}
+
+// The marks, from the latest, and then any handles that are showing.
+fn places(among: Scene) -> List<(Piece, Point)> {
+  var found: List<(Piece, Point)> =
     among.marks.reversed().map(mark => (Piece.mark(mark.name), mark.at))
-  for index, handle in among.contour.handles { places.push((:handle(index), handle.at)) }
-  places.retain(
-    ((piece, place)) => place.is_within(reach, at) and among.place_of(piece) is not none
-  )
-  (try places.min_by(((piece, place)) => (place.squared_distance(at), selected != piece))).0
+  for index, handle in among.contour.handles { found.push((:handle(index), handle.at)) }
+  found.filter(((piece, _)) => among.place_of(piece) is not none)
+}
+
+// The pieces at one place take turns. This gives the one after `selected`, or itself if it's alone.
+pub fn next_in_turn(among: Scene, selected: Piece?) -> Piece? {
+  current = try selected
+  stack = places(among).filter(((_, place)) => place == among.place_of(current))
+  turn = try stack.find_where(((piece, _)) => piece == current)
+  stack[(turn + 1) % stack.size].0
 }
 
 // The scene with the pointer at `to`. It's worked out from the press, so errors can't build up.

@@ -22,6 +22,11 @@ pub view HelpButton() {
         <button on.click={@is_open = false}>"Close"</button>
       </header>
       <Theory/>
+      <h3>"Selecting"</h3>
+      <p>
+        "Click or tap a pole, a zero or a handle to select it. Where several share a place, click or tap "
+        "there again to select the next. A drag from there moves the one that’s selected."
+      </p>
       <h3>"Keys"</h3>
       <p>
         "Tab selects the path, a handle, a pole or a zero. The arrows move it, and go further with Shift. "

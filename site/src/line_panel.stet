@@ -22,7 +22,7 @@ pub view LinePanel() {
       </label>
       if bench.is_on_line { <ArcChoice/> }
     </div>
-    // Every pole is listed, since a finger can't pick one out of a stack on the plane.
+    // Every pole is listed, so that those in a stack can be seen and set together.
     if bench.is_on_line {
       <div class="settings">
         for pole in @poles key pole.name.index { <PoleChoice pole={pole}/> }

@@ -71,7 +71,7 @@ svg.sketching, svg.sketching * { cursor: crosshair; }
 .marker.pole { color: var(--pole); }
 .marker.zero { color: var(--zero); }
 .marker.cancelled { color: #b4bacb; }
-.selection { stroke: none; stroke-width: 1.5; stroke-dasharray: 3 5; }
+.selection { fill: none; stroke: none; stroke-width: 1.5; stroke-dasharray: 3 5; }
 .selected .selection { stroke: white; }
 .order { stroke-width: 1.5; }
 

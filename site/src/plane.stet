@@ -199,6 +199,8 @@ view Knob(index: Size, handle: Handle) {
       height="12"
       rx={if handle.is_corner { 1 } else { 6 }}
     />
+    // This shows even when the handle is under another piece.
+    <circle class="selection symbol" r="13"/>
   </Selectable>
 }
 

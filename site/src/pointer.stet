@@ -4,8 +4,9 @@ import browser
 import ./bench
 import ./drawing
 import ./grid { Point }
-import ./grip { Grip }
+import ./grip { Grip, next_in_turn }
 import ./pen
+import ./scene { Piece }
 
 // These are in screen pixels. A press is a click until it has moved as far as the slack.
 const mouse_reach = 15.0
@@ -34,7 +35,7 @@ pub fn move(event: PointerEvent) {
   at = drawing.point_under(event)
   if pen.is_on { return pen.draw_to(at) }
   if held.grip is none and at.is_within(drawing.steps_across(slack, event), held.at) { return }
-  bench.preview((held.grip else take_grip(held)).pulled(at))
+  bench.preview((held.grip else take_grip(held, bench.selected)).pulled(at))
 }
 
 pub fn up(event: PointerEvent) {
@@ -42,7 +43,7 @@ pub fn up(event: PointerEvent) {
   if pen.is_on {
     pen.finish_stroke()
   } else if held.grip is none {
-    bench.preview(take_grip(held).scene)
+    bench.preview(take_grip(held, next_in_turn(bench.scene, bench.selected)).scene)
   }
 
   @press = none
@@ -53,8 +54,9 @@ pub fn interrupt(event: PointerEvent) {
   if press_by(event) is not none { cancel() }
 }
 
-fn take_grip(held: Press) -> Grip {
-  taken = Grip(bench.scene, held.at, held.reach, bench.selected)
+// Of several pieces at one place, a drag prefers the selected one, and a click the next.
+fn take_grip(held: Press, preferred: Piece?) -> Grip {
+  taken = Grip(bench.scene, held.at, held.reach, preferred)
   @press = Press { ..held, grip: taken }
   bench.hold()
   bench.select(taken.piece)
