@@ -1,4 +1,5 @@
-import test_tabs { css, open_tab, role }
+import math { pi, tau }
+import test_tabs { BrowserTab, css, open_tab, role }
 
 import ./steps { click_at, drag, first_value, logged, move_to, press_at, shown_value, windings }
 
@@ -42,4 +43,51 @@ test "a handle of the old path can't be changed once a new path is drawn" {
   drag(tab, [(0.3, -0.3), (1.7, -0.3), (1.7, -1.7), (0.3, -1.7)])
   tab.press(each("c", "delete"))
   expect tab.count(css(".knob")) == 4 and tab.count(css(".selected")) == 0
+}
+
+// These two give the places that a steady hand passes, about 0.1 apart.
+fn straight(from_re: F64, to_re: F64, im: F64) -> List<(F64, F64)> {
+  moves = ((to_re - from_re).abs() * 10.0).ceil().to_int_clamped()
+  List.filled_by(moves + 1, i => (from_re + (to_re - from_re) * F64(i) / F64(moves), im))
+}
+
+fn around(radius: F64, from: F64, to: F64) -> List<(F64, F64)> {
+  moves = ((to - from).abs() * radius * 10.0).ceil().to_int_clamped()
+  angles = List.filled_by(moves + 1, i => from + (to - from) * F64(i) / F64(moves))
+  angles.map(angle => (radius * angle.cos(), radius * angle.sin()))
+}
+
+// Returns the winding numbers and then the value, which the sampling has to agree with.
+fn draw(tab: BrowserTab, places: [(F64, F64)]) -> List<Text> {
+  tab.click("Draw a path")
+  drag(tab, places)
+  expect shown_value(tab) == "withheld" or tab.has_text(css(".verdict"), "They agree.")
+  windings(tab) + [shown_value(tab)]
+}
+
+test "a drawn Feynman contour passes between the poles" {
+  set_time_limit(120s)
+  (tab, radius) = (open_tab("/"), each(2.2, 1.9))
+  tab.type("Experiment", "3. The Feynman propagator")
+  expect draw(tab, straight(-radius, radius, 0) + around(radius, 0, -pi))
+    == ["−1", "0", "= (4 − 24i)π/37"]
+}
+
+test "a drawn semicircle is closed by a straight line" {
+  set_time_limit(120s)
+  tab = open_tab("/")
+  tab.type("Experiment", "2. A real integral")
+  expect draw(tab, around(2.5, 0, pi)) == ["+1", "0", "= π"]
+  expect draw(tab, around(2.5, 0, -pi)) == ["0", "−1", "= π"]
+}
+
+test "a drawn keyhole leaves out the pole in its eye" {
+  set_time_limit(120s)
+  tab = open_tab("/#p.0.0.0.1_p.1.-1000.0.1_s.3000.0_s.0.2500_s.-3000.0_jump")
+  (outer, inner) = ((0.15 / 2.4).asin(), (0.15 / 0.25).asin())
+  keyhole = around(2.4, outer, tau - outer)
+    + straight(2.395, 0.2, -0.15)
+    + around(0.25, tau - inner, inner)
+    + straight(0.2, 2.395, 0.15)
+  expect draw(tab, keyhole) == ["0", "+1", "= −2πi"]
 }
