@@ -27,13 +27,17 @@ fn progress(from: Point, to: Point, pole: Point) -> Int {
   (pole.x - from.x) * (to.x - from.x) + (pole.y - from.y) * (to.y - from.y)
 }
 
-pub fn edge_grazes(from: Point, to: Point, pole: Point) -> Bool {
+pub fn edge_comes_nearer(distance: Int, from: Point, to: Point, pole: Point) -> Bool {
   along = progress(from, to, pole)
   squared_length = from.squared_distance(to)
-  if along <= 0 { return from.squared_distance(pole) < radius * radius }
-  if along >= squared_length { return to.squared_distance(pole) < radius * radius }
+  if along <= 0 { return from.squared_distance(pole) < distance * distance }
+  if along >= squared_length { return to.squared_distance(pole) < distance * distance }
   across = side(from, to, pole)
-  across * across < radius * radius * squared_length
+  across * across < distance * distance * squared_length
+}
+
+pub fn edge_grazes(from: Point, to: Point, pole: Point) -> Bool {
+  edge_comes_nearer(radius, from, to, pole)
 }
 
 pub fn grazes(path: [Point], pole: Point) -> Bool {

@@ -28,7 +28,7 @@ pub fn draw_to(at: Point) {
 }
 
 pub fn finish_stroke() {
-  drawn = contour_along(@stroke) else {
+  drawn = contour_along(@stroke, bench.function) else {
     @stroke = []
     toasts.show("That was too short to be a loop. Hold down while you draw one.")
     return

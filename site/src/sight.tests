@@ -107,7 +107,8 @@ fn winding_by_the_rules(at: Point, chosen: Set<Choice>, along: Line) -> Text {
   if is_above != along.is_reversed { "+1" } else { "−1" }
 }
 
-fn turns_seen_from(pole: Point, path: [Point]) -> Int? {
+// This is none if the path comes nearer than `keeping` grid steps.
+pub fn turns_seen_from(pole: Point, path: [Point], keeping: F64 = 100.0) -> Int? {
   var angle = 0.0
   for i, from in path {
     to = path[(i + 1) % path.size]
@@ -116,7 +117,7 @@ fn turns_seen_from(pole: Point, path: [Point]) -> Int? {
     nearest = (-(x * dx + y * dy) / max(dx * dx + dy * dy, 1.0)).clamp(0.0, 1.0)
 
     // Rounding mustn't make a distance of just 100 steps look like less.
-    if (x + nearest * dx).hypot(y + nearest * dy) < 100.0 - 1e-9 { return none }
+    if (x + nearest * dx).hypot(y + nearest * dy) < keeping - 1e-9 { return none }
     angle += (x * dy - y * dx).atan2(x * (x + dx) + y * (y + dy))
   }
 

@@ -1,8 +1,16 @@
-// Turns a freehand stroke into a contour.
+// Turns a freehand stroke into a contour. A stroke counts as closed by a straight line from its end
+// to its start, and that's called its loop.
+import ./clearance { edge_comes_nearer }
 import ./complex { Complex }
 import ./contour { Contour, Handles, most_handles }
 import ./grid { Point, nearest_on_board }
+import ./rational { Rational }
+import ./reading { Reading }
 import ./spline { Handle }
+import ./winding { turns }
+
+// A loop is promised its own value if it keeps this many grid steps from every pole, which is 0.2.
+const safe_distance = 200
 
 // These are lengths in the plane.
 const shortest_stroke = 0.8
@@ -12,8 +20,27 @@ const most_spacing = 1.2
 // A stretch that's this much longer than its chord has bent by about a fifth of a turn.
 const bent_ratio = 1.07
 
+fn is_safe(stroke: [Point], function: Rational) -> Bool {
+  for i, from in stroke {
+    to = stroke[(i + 1) % stroke.size]
+    if function.poles.any(pole => edge_comes_nearer(safe_distance, from, to, pole.at)) {
+      return false
+    }
+  }
+
+  true
+}
+
 // Returns none if the stroke is too short to be a loop.
-pub fn contour_along(stroke: [Point]) -> Contour? {
+pub fn contour_along(stroke: [Point], function: Rational) -> Contour? {
+  // A safe loop's path has a value, and the loop's winding numbers.
+  claim if result is some(drawn) and is_safe(stroke, function) {
+    read = Reading(function, drawn.path())
+    read.value() is not none and every term in read.terms {
+      term.winding is :whole(count) and count == turns(stroke, term.pole.at)
+    }
+  }
+
   var length = 0.0
   for i in 1..stroke.size { length += distance(stroke[i - 1], stroke[i]) }
   if length < shortest_stroke { return none }

@@ -1,20 +1,22 @@
 import random
 
 import ./helpers { point }
+import ./marks { Mark, Name, most_of_a_kind }
+import ./sight { turns_seen_from }
 import ./winding { winding_number }
 
 test "a spiral keeps its turns, however large it is" {
   (laps, radius) = (each(1, 2, 7), each(0.2, 1.0, 2.8))
   angles = List.filled_by(63 * laps, i => F64(i) / 10.0)
   stroke = angles.map(angle => point(radius * angle.cos(), radius * angle.sin()))
-  drawn = contour_along(stroke) else panic("it's long enough")
+  drawn = contour_along(stroke, Rational([])) else panic("it's long enough")
   expect winding_number(drawn.path(), point(0, 0)) == laps
 }
 
 test "a dot or a single straight move isn't a loop" {
-  expect contour_along([]) is none
-  expect contour_along([point(0, 0), point(0.1, 0)]) is none
-  expect contour_along([point(0, 0), point(3, 0)]) is none
+  expect contour_along([], Rational([])) is none
+  expect contour_along([point(0, 0), point(0.1, 0)], Rational([])) is none
+  expect contour_along([point(0, 0), point(3, 0)], Rational([])) is none
 }
 
 // What a steady hand draws in going straight from each corner to the next.
@@ -34,7 +36,7 @@ fn stroke_through(corners: [Point]) -> List<Point> {
 
 test "three sides of a box go around what's beside the stroke's end" {
   stroke = stroke_through([point(0, 0), point(2.5, 0), point(2.5, 2.5), point(0.2, 2.5)])
-  drawn = contour_along(stroke) else panic("it's long enough")
+  drawn = contour_along(stroke, Rational([])) else panic("it's long enough")
   expect winding_number(drawn.path(), point(0.4, 2.2)) == 1
 }
 
@@ -46,6 +48,52 @@ test "the path passes within 0.6 of all that was drawn" {
   }
 
   stroke = stroke_through(corners)
-  path = (contour_along(stroke) else panic("it's long enough")).path()
+  path = (contour_along(stroke, Rational([])) else panic("it's long enough")).path()
   for at in stroke { expect path.any(near => near.is_within(600, at)) }
+}
+
+// A few straight lines and arcs, which may cross, stay open or leave the board. The hand may shake,
+// and may move slowly or in leaps.
+fn some_stroke(edit dice: random.Rng) -> List<Point> {
+  (pace, shake) = ([0.02, 0.1, 0.5][dice.below(3)], [0.0, 0.03][dice.below(2)])
+  var at = Complex { re: dice.float() * 6.0 - 3.0, im: dice.float() * 4.0 - 2.0 }
+  var stroke: List<Point> = [at.nearest_point()], heading = 0.0
+  for _ in 0..2 + dice.below(5) {
+    if dice.below(2) == 0 { heading = (-at).angle() + dice.float() * 3.0 - 1.5 }
+    bend = [0.0, 0.5, -0.5, 1.0, -1.0, 4.0, -4.0][dice.below(7)]
+    for _ in 0..((1.0 + dice.float() * 3.0) / pace).to_int_clamped() {
+      heading += bend * pace
+      at += Complex { re: heading.cos(), im: heading.sin() } * pace
+      stroke.push((at + Complex { re: dice.float(), im: dice.float() } * shake).nearest_point())
+    }
+  }
+
+  stroke
+}
+
+// Poles that the loop keeps 0.2 from, mostly only just. They leave room to pass them on the board.
+fn poles_beside(stroke: [Point], edit dice: random.Rng) -> List<Mark> {
+  var poles = List<Mark>()
+  for _ in 0..40 {
+    from = Complex.at(stroke[dice.below(stroke.size)])
+    closing = Complex.at(stroke[0]) - Complex.at(stroke[stroke.size - 1])
+    near = if dice.below(4) > 0 { from } else { Complex.at(stroke[0]) - closing * dice.float() }
+    angle = dice.float() * 6.3
+    at = (near + Complex { re: angle.cos(), im: angle.sin() } * 0.24).nearest_point()
+    if at.x.abs() > 3750 or at.y.abs() > 2750 or poles.size == most_of_a_kind { continue }
+    if turns_seen_from(at, stroke, keeping: 200.0) is none { continue }
+    poles.push(Mark { name: Name { kind: :pole, index: poles.size }, at })
+  }
+
+  poles
+}
+
+test "a loop that keeps 0.2 from every pole is drawn, clear of them and with its own turns" {
+  var dice = random.new(each(0..500))
+  stroke = some_stroke(edit dice)
+  poles = poles_beside(stroke, edit dice)
+  path = (contour_along(stroke, Rational(poles)) else panic("it's long enough")).path()
+  for mark in poles {
+    expect turns_seen_from(mark.at, path) == turns_seen_from(mark.at, stroke)
+  }
 }
