@@ -31,7 +31,7 @@ pub view Inspector() {
         </label>
         <Remove/>
       }
-      _ if pen.is_on => <p>"Draw a loop on the plane, in one stroke. It closes when you let go."</p>
+      _ if pen.is_on => <p>"Draw a loop on the plane, in one stroke. A straight line closes it."</p>
       _ if bench.is_on_line => {
         <p class="muted">"The path is the whole real axis. Move a pole or a zero."</p>
       }

@@ -5,9 +5,7 @@ import ./bench
 import ./grid { Point }
 import ./scene { Scene }
 import ./sketch { contour_along }
-
-// A move of no more than this many grid steps is only the hand shaking.
-const tremor_steps = 40
+import ./wording
 
 pub var is_on = false
 pub var stroke: List<Point> = []
@@ -23,14 +21,13 @@ pub fn put_down() {
 }
 
 pub fn draw_to(at: Point) {
-  if @stroke.last() is some(last) and last.is_within(tremor_steps, at) { return }
-  @stroke.push(at)
+  if @stroke.last() != at { @stroke.push(at) }
 }
 
 pub fn finish_stroke() {
-  drawn = contour_along(@stroke, bench.function) else {
+  drawn = contour_along(@stroke, bench.function) catch refusal {
     @stroke = []
-    toasts.show("That was too short to be a loop. Hold down while you draw one.")
+    toasts.show(wording.no_path(refusal))
     return
   }
 

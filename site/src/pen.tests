@@ -1,7 +1,9 @@
 import math { pi, tau }
 import test_tabs { BrowserTab, css, open_tab, role }
 
-import ./steps { click_at, drag, first_value, logged, move_to, press_at, shown_value, windings }
+import ./steps {
+  click_at, drag, drawn_path, first_value, logged, move_to, press_at, shown_value, windings,
+}
 
 with test_tabs
 
@@ -90,4 +92,23 @@ test "a drawn keyhole leaves out the pole in its eye" {
     + around(0.25, tau - inner, inner)
     + straight(0.2, 2.395, 0.15)
   expect draw(tab, keyhole) == ["0", "+1", "= −2πi"]
+}
+
+test "a loop that the path can't follow keeps the old path, and says why" {
+  set_time_limit(120s)
+  tab = open_tab("/#p.0.0.0.1_p.1.3900.0.1_s.900.0_s.0.900_s.-900.0_jump")
+  path = drawn_path(tab)
+  tab.click("Draw a path")
+  drag(tab, [(3, -1), (4.3, -1), (4.3, 1), (3, 1)])
+  expect tab.has_text(css(".toast"), "That loop leaves the board to pass a pole")
+  drag(tab, List.filled_by(90, i => [(1.0, -1.0), (0.0, 1.0), (-1.0, -1.0)][i % 3]))
+  expect tab.has_text(css(".toast"), "That loop needs more than 40 handles")
+  expect drawn_path(tab) == path and tab.is_disabled("Undo")
+  expect tab.attribute(css(".stroke"), "points") == ""
+  expect tab.attribute("Draw a path", "aria-pressed") == "true"
+}
+
+test "a loop that runs through a pole is still drawn" {
+  expect draw(open_tab("/"), [(1, 1), (3, 1), (3, -2), (0, -2), (0, 1)])
+    == ["0", "too close", "−1", "withheld"]
 }

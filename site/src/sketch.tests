@@ -1,6 +1,7 @@
 import random
 
-import ./helpers { point }
+import ./complex { Complex }
+import ./helpers { point, pole, zero }
 import ./marks { Mark, Name, most_of_a_kind }
 import ./sight { turns_seen_from }
 import ./winding { winding_number }
@@ -9,14 +10,14 @@ test "a spiral keeps its turns, however large it is" {
   (laps, radius) = (each(1, 2, 7), each(0.2, 1.0, 2.8))
   angles = List.filled_by(63 * laps, i => F64(i) / 10.0)
   stroke = angles.map(angle => point(radius * angle.cos(), radius * angle.sin()))
-  drawn = contour_along(stroke, Rational([])) else panic("it's long enough")
+  drawn = contour_along(stroke, Rational([]))
   expect winding_number(drawn.path(), point(0, 0)) == laps
 }
 
 test "a dot or a single straight move isn't a loop" {
-  expect contour_along([], Rational([])) is none
-  expect contour_along([point(0, 0), point(0.1, 0)], Rational([])) is none
-  expect contour_along([point(0, 0), point(3, 0)], Rational([])) is none
+  expect contour_along([], Rational([])) fails Refusal.too_short
+  expect contour_along([point(0, 0), point(0.1, 0)], Rational([])) fails Refusal.too_short
+  expect contour_along([point(0, 0), point(3, 0)], Rational([])) fails Refusal.too_short
 }
 
 // What a steady hand draws in going straight from each corner to the next.
@@ -36,7 +37,7 @@ fn stroke_through(corners: [Point]) -> List<Point> {
 
 test "three sides of a box go around what's beside the stroke's end" {
   stroke = stroke_through([point(0, 0), point(2.5, 0), point(2.5, 2.5), point(0.2, 2.5)])
-  drawn = contour_along(stroke, Rational([])) else panic("it's long enough")
+  drawn = contour_along(stroke, Rational([]))
   expect winding_number(drawn.path(), point(0.4, 2.2)) == 1
 }
 
@@ -48,7 +49,7 @@ test "the path passes within 0.6 of all that was drawn" {
   }
 
   stroke = stroke_through(corners)
-  path = (contour_along(stroke, Rational([])) else panic("it's long enough")).path()
+  path = contour_along(stroke, Rational([])).path()
   for at in stroke { expect path.any(near => near.is_within(600, at)) }
 }
 
@@ -92,8 +93,58 @@ test "a loop that keeps 0.2 from every pole is drawn, clear of them and with its
   var dice = random.new(each(0..500))
   stroke = some_stroke(edit dice)
   poles = poles_beside(stroke, edit dice)
-  path = (contour_along(stroke, Rational(poles)) else panic("it's long enough")).path()
+  path = contour_along(stroke, Rational(poles)).path()
   for mark in poles {
     expect turns_seen_from(mark.at, path) == turns_seen_from(mark.at, stroke)
   }
+}
+
+// Goes around a square whose sides are 1 from the origin.
+fn square_laps(laps: Int) -> List<Point> {
+  corners = [point(1, 1), point(-1, 1), point(-1, -1), point(1, -1)]
+  stroke_through(List.filled_by(4 * laps, i => corners[i % 4]))
+}
+
+test "a loop that needs too many handles is refused, unless it's nearer than 0.2 to a pole" {
+  expect contour_along(square_laps(30), Rational([pole(0, 0.8, 0)])) fails Refusal.too_winding
+  _ = contour_along(square_laps(30), Rational([pole(0, 0.801, 0)]))
+
+  // The line that closes the loop counts too.
+  stroke = square_laps(30) + [point(3, -2)]
+  expect contour_along(stroke, Rational([pole(0, 0, 0)])) fails Refusal.too_winding
+  _ = contour_along(stroke, Rational([pole(0, 0, 0), pole(1, 2, -0.5)]))
+}
+
+test "a cancelled pole is no reason to refuse a loop, and no excuse for one that's wrong" {
+  cancelled = [pole(0, 1, 0), zero(0, 1, 0)]
+  _ = contour_along(square_laps(30), Rational([pole(0, 0, 0), zero(0, 0, 0)]))
+  expect contour_along(
+    square_laps(30),
+    Rational(cancelled + [pole(1, 0, 0)]),
+  ) fails Refusal.too_winding
+}
+
+test "ten tight laps between two poles are all kept" {
+  stroke =
+    List.filled_by(630, i => point(0.21 * (F64(i) / 10.0).cos(), 0.21 * (F64(i) / 10.0).sin()))
+  path = contour_along(stroke, Rational([pole(0, 0, 0), pole(1, 0.42, 0)])).path()
+  expect turns_seen_from(point(0, 0), path) == 10 and turns_seen_from(point(0.42, 0), path) == 0
+}
+
+test "a loop that leaves the board is drawn along its edge, if that leaves 0.1 to pass a pole" {
+  stroke = stroke_through([point(2, -1), point(5, -1), point(5, 1), point(2, 1)])
+  path = contour_along(stroke, Rational([pole(0, 3.8, 0)])).path()
+  expect turns_seen_from(point(3.8, 0), path) == 1
+  expect contour_along(stroke, Rational([pole(0, 3.9, 0)])) fails Refusal.past_the_edge
+}
+
+test "a stroke that ends off the board is closed from where it ended" {
+  stroke = stroke_through([point(-3, -2), point(-3, 2), point(13, 2)])
+  path = contour_along(stroke, Rational([pole(0, 2, 0)])).path()
+  expect turns_seen_from(point(2, 0), path) == -1
+}
+
+test "an open stroke's path runs straight back, even with no pole to say so" {
+  stroke = List.filled_by(32, i => point(2.5 * (F64(i) / 10.0).cos(), 2.5 * (F64(i) / 10.0).sin()))
+  expect contour_along(stroke, Rational([])).path().all(at => at.y >= 0)
 }

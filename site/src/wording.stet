@@ -1,11 +1,13 @@
 // The sentences that the page builds from its results.
 import ./circling { Obstacle }
 import ./complex { Complex }
+import ./contour { most_handles }
 import ./jumps { Cause, Jump }
 import ./marks { Name }
 import ./notation
 import ./quadrature { Integral }
 import ./reading { Winding }
+import ./sketch { Refusal }
 
 // The two methods agree if they're within this, or within this share of a value that's over 1.
 const agreement = 1e-7
@@ -74,6 +76,16 @@ pub fn no_circle(pole: Name, obstacle: Obstacle) -> Text {
   match obstacle {
     :edge => "{subject(pole)} is too near the edge for a circle. Move it further in."
     :other_pole => "{subject(pole)} is too near another pole for a circle. Move them apart."
+  }
+}
+
+pub fn no_path(refusal: Refusal) -> Text {
+  match refusal {
+    :too_short => "That was too short to be a loop. Hold down while you draw one."
+    :too_winding =>
+      "That loop needs more than {most_handles} handles to pass the poles. Draw a simpler one."
+    :past_the_edge =>
+      "That loop leaves the board to pass a pole, and the path can’t. Move the pole further in."
   }
 }
 
