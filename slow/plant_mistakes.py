@@ -76,6 +76,26 @@ MISTAKES = [
      "if name.kind == :pole { bench.scene.mark(name) } else { none }", "bench.scene.mark(name)",
      "circle_it.tests"),
 
+    # The pen.
+    ("a drawn path's turns aren't checked", "sketch",
+     "if passes_alike(drawn.path(), stroke, poles) {", "if drawn.handles.size > 3 {",
+     "contour_along"),
+    ("a loop is promised its value only from 0.201", "sketch",
+     "safe_distance = 200", "safe_distance = 201", "sketch.tests"),
+    ("a span that's too close isn't mended", "tracing",
+     "edge_grazes(curve[i - 1], curve[i], pole)", "edge_grazes(curve[0], curve[0], pole)",
+     "sketch.tests"),
+
+    # The selection.
+    ("a key selects the piece that has the focus", "plane",
+     "on.focus={bench.select(piece)}",
+     "on.focus={bench.select(piece)}\n    on.keydown={bench.select(piece)}", "selection.tests"),
+    ("undo keeps a handle's number", "scene",
+     "try @contour.same_handle_in(other.contour, index)",
+     "@contour.same_handle_in(other.contour, index) else index", "selection.tests"),
+    ("taps go between just two pieces", "grip",
+     "(turn + 1) % stack.size", "(turn + 1) % min(stack.size, 2)", "selection.tests"),
+
     # From the scene to the page.
     ("reversing leaves the old path", "worksheet",
      "next.contour != @scene.contour", "next.contour.handles != @scene.contour.handles",
