@@ -32,7 +32,10 @@ pub fn Guide.new(stroke: [Point]) -> Guide? {
   }
 
   var points = List<Point>()
-  for i, from in steady { points.append(pressed_onto_board(from, steady[(i + 1) % steady.size])) }
+  for i, from in steady {
+    points.append(pressed_onto_board(from, steady[(i + 1) % steady.size]))
+  }
+
   if length_of(points) < shortest_stroke { return none }
   Guide { points: points + [points[0]] }
 }
@@ -55,8 +58,11 @@ fn pressed_onto_board(from: Point, to: Point) -> List<Point> {
 pub fn Guide.traced(self, budget: Int, poles: [Point]) -> Contour? {
   var knots = spaced_out(@points[..@points.size - 1], budget)
   loop {
-    handles =
-      try Handles.of(knots.map(knot => Handle { at: @points[knot.index], is_corner: knot.is_corner }))
+    handles = try Handles.of(knots.map(knot => Handle {
+      at: @points[knot.index],
+      is_corner: knot.is_corner,
+    }))
+
     astray = @first_span_astray(knots, handles, poles) else return Contour { handles }
     knots = try @mended(knots, astray)
   }
