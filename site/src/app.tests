@@ -1,6 +1,6 @@
 import test_tabs { css, open_tab }
 
-import ./steps { first_value, shown_value }
+import ./steps { comparison, first_value, shown_value }
 
 with test_tabs
 
@@ -22,7 +22,7 @@ test "the first screen shows the function, each residue and both values" {
   expect tab.texts(css("tbody tr"))
     == ["A at −1 +1 0.4 − 0.2i (2 + 4i)π/5", "B at 1 + i 0 −0.4 − 0.8i 0", "C at 1 − i 0 i 0"]
   expect tab.texts(css(".value")) == ["= (2 + 4i)π/5"]
-  expect tab.texts(css(".readout dd")) == ["1.256637 + 2.513274i", "1.256637 + 2.513274i"]
+  expect comparison(tab) == ["1.256637 + 2.513274i", "1.256637 + 2.513274i"]
   expect tab.has_text(css(".verdict"), "They agree.")
 }
 

@@ -2,24 +2,15 @@
 import test_tabs { BrowserTab, css, open_tab, role, wait }
 
 import ./steps {
-  click_at, drag, drawn_path, first_value, flip_switch, logged, move_to, press_at, shown_value,
-  windings,
+  checked_value, click_at, drag, drawn_path, first_value, flip_switch, logged, marked, move_to,
+  open_scene, press_at, reasons, shown_value, windings,
 }
 
 with test_tabs
 
-fn open_marks(marks: Str) -> BrowserTab { open_tab("/#{marks}_s.3000.0_s.0.2500_s.-3000.0_jump") }
-
 fn circle(tab: BrowserTab, pole: Str) {
   tab.focus(role(:button, "Pole {pole}"))
   tab.click(role(:button, "Circle it"))
-}
-
-// Wherever there's a value, the sampling has to agree with it.
-fn value(tab: BrowserTab) -> Text {
-  rows = tab.texts(css(".readout dd"))
-  expect rows[0] == rows[1] and tab.has_text(css(".verdict"), "They agree.")
-  shown_value(tab)
 }
 
 // These are places in the picture, where a unit is 100 and y points down.
@@ -36,62 +27,67 @@ test "circling B shows its own contribution, and one undo brings back the old pa
   click_at(tab, 1, 1)
   tab.click("Circle it")
   expect handles(tab) == ["150 -100", "125 -143.3", "75 -143.3", "50 -100", "75 -56.7", "125 -56.7"]
-  expect windings(tab) == ["0", "+1", "0"] and value(tab) == "= (8 − 4i)π/5"
+  expect windings(tab) == ["0", "+1", "0"] and checked_value(tab) == "= (8 − 4i)π/5"
   expect logged(tab).reversed() == [
     "Pole A: winding +1 → 0. Jumped by (−2 − 4i)π/5",
     "Pole B: winding 0 → +1. Jumped by (8 − 4i)π/5",
   ]
-  expect tab.attribute(css(".selected"), "aria-label") == "Pole B"
+  expect marked(tab) == "Pole B"
   expect tab.texts(css(".formula")) == formula
   tab.click("Undo")
-  expect drawn_path(tab) == old_path and value(tab) == first_value and tab.is_disabled("Undo")
+  expect drawn_path(tab) == old_path
+    and checked_value(tab) == first_value
+    and tab.is_disabled("Undo")
 }
 
 test "O turns a reversed circle counterclockwise, and a second O does nothing" {
   tab = open_tab("/")
   circle(tab, "B")
   tab.click("Reverse")
-  expect value(tab) == "= (−8 + 4i)π/5" and logged(tab).size == 3
+  expect checked_value(tab) == "= (−8 + 4i)π/5" and logged(tab).size == 3
   tab.press("o")
   (path, log) = (drawn_path(tab), logged(tab))
   expect log.size == 4 and log[0] == "Pole B: winding −1 → +1. Jumped by (16 − 8i)π/5"
   tab.press("o")
-  expect drawn_path(tab) == path and logged(tab) == log and value(tab) == "= (8 − 4i)π/5"
+  expect drawn_path(tab) == path and logged(tab) == log and checked_value(tab) == "= (8 − 4i)π/5"
   tab.click("Undo")
-  expect value(tab) == "= (−8 + 4i)π/5"
+  expect checked_value(tab) == "= (−8 + 4i)π/5"
 }
 
 test "a path that went twice around goes once, and the circle is kept in the address" {
   tab = open_tab("/")
   tab.type("Experiment", "5. Twice around")
   circle(tab, "A")
-  expect value(tab) == "= 2πi" and logged(tab) == ["Pole A: winding +2 → +1. Jumped by −2πi"]
+  expect checked_value(tab) == "= 2πi"
+    and logged(tab) == ["Pole A: winding +2 → +1. Jumped by −2πi"]
   wait(300ms)
   other = open_tab(tab.address())
-  expect handles(other).size == 6 and handles(other) == handles(tab) and value(other) == "= 2πi"
+  expect handles(other).size == 6
+    and handles(other) == handles(tab)
+    and checked_value(other) == "= 2πi"
 }
 
 test "the circle goes halfway to a pole that's near" {
-  tab = open_marks("p.0.0.0.1_p.1.600.0.1")
+  tab = open_scene("p.0.0.0.1_p.1.600.0.1")
   circle(tab, "A")
-  expect handles(tab)[0] == "30 0" and value(tab) == "= −10πi/3"
+  expect handles(tab)[0] == "30 0" and checked_value(tab) == "= −10πi/3"
   circle(tab, "B")
-  expect handles(tab)[0] == "90 0" and value(tab) == "= 10πi/3"
+  expect handles(tab)[0] == "90 0" and checked_value(tab) == "= 10πi/3"
 }
 
 test "poles at one place are circled as one" {
-  tab = open_marks("p.0.0.0.1_p.1.0.0.1_p.2.2000.0.1")
+  tab = open_scene("p.0.0.0.1_p.1.0.0.1_p.2.2000.0.1")
   circle(tab, each("A", "B"))
-  expect handles(tab)[0] == "50 0" and value(tab) == "= −πi/2"
+  expect handles(tab)[0] == "50 0" and checked_value(tab) == "= −πi/2"
   expect tab.texts(css(".halo")) == ["A+B ↺ +1", "C"]
 }
 
 test "a cancelled pole isn't in the way, and can be circled, but a zero can't" {
-  tab = open_marks("p.0.0.0.1_p.1.800.0.1_z.0.800.0.1")
+  tab = open_scene("p.0.0.0.1_p.1.800.0.1_z.0.800.0.1")
   circle(tab, "A")
-  expect handles(tab)[0] == "50 0" and value(tab) == "= 2πi"
+  expect handles(tab)[0] == "50 0" and checked_value(tab) == "= 2πi"
   circle(tab, "B")
-  expect handles(tab)[0] == "120 0" and value(tab) == "= 0"
+  expect handles(tab)[0] == "120 0" and checked_value(tab) == "= 0"
   circle(tab, "A")
   tab.focus(role(:button, "Zero 1"))
   tab.press("o")
@@ -113,7 +109,7 @@ test "the circle is an ordinary path, which stays behind when its pole moves" {
   circle(tab, "B")
   path = drawn_path(tab)
   drag(tab, [(1, 1), (2, 1)])
-  expect drawn_path(tab) == path and value(tab) == "= 0"
+  expect drawn_path(tab) == path and checked_value(tab) == "= 0"
   drag(tab, [(1.5, 1), (2.6, 1)])
   expect handles(tab)[0] == "260 -100" and windings(tab) == ["0", "+1", "0"]
 }
@@ -147,15 +143,15 @@ test "Circle it is off while the real line is on" {
 }
 
 test "near the edge the circle is smaller, and can still be shared" {
-  tab = open_marks("p.0.3700.-2500.1")
+  tab = open_scene("p.0.3700.-2500.1")
   circle(tab, "A")
-  expect handles(tab)[0] == "390 250" and value(tab) == "= 2πi"
+  expect handles(tab)[0] == "390 250" and checked_value(tab) == "= 2πi"
   wait(300ms)
   expect handles(open_tab(tab.address())) == handles(tab)
 }
 
 test "where there's no room for a circle, the path stays and the page says why" {
-  tab = open_marks("p.0.3900.2900.1_p.1.0.1000.1_p.2.1.1000.1")
+  tab = open_scene("p.0.3900.2900.1_p.1.0.1000.1_p.2.1.1000.1")
   circle(tab, "A")
   expect tab.is_visible("Pole A is too near the edge for a circle. Move it further in.")
   circle(tab, "B")
@@ -164,10 +160,10 @@ test "where there's no room for a circle, the path stays and the page says why" 
 }
 
 test "a circle between two poles that are very near is too close to both" {
-  tab = open_marks("p.0.0.-1000.1_p.1.150.-1000.1")
+  tab = open_scene("p.0.0.-1000.1_p.1.150.-1000.1")
   circle(tab, "A")
   expect handles(tab)[0] == "7.5 100" and shown_value(tab) == "withheld" and logged(tab).is_empty()
-  expect tab.texts(css(".readout strong")) == ["The path is too close to poles A and B."]
+  expect reasons(tab) == ["The path is too close to poles A and B."]
 }
 
 test "the help lists O, and the button fits a phone" {

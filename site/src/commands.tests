@@ -1,6 +1,6 @@
 import test_tabs { css, open_tab }
 
-import ./steps { drag, first_value, logged, move_to, press_at, shown_value, windings }
+import ./steps { comparison, drag, first_value, logged, move_to, press_at, shown_value, windings }
 
 with test_tabs
 
@@ -10,7 +10,7 @@ test "reversing negates every winding number, and both values" {
   tab.click("Reverse")
   expect windings(tab) == ["−1", "−1", "0"]
   expect tab.texts(css(".halo")) == ["A ↻ −1", "B ↻ −1", "C"]
-  expect tab.texts(css(".readout dd")) == ["−6.283185", "−6.283185"]
+  expect comparison(tab) == ["−6.283185", "−6.283185"]
   expect logged(tab)[1] == "Pole A: winding +1 → −1. Jumped by (−4 − 8i)π/5"
   tab.press("r")
   expect windings(tab) == ["+1", "+1", "0"]

@@ -1,6 +1,6 @@
 import test_tabs { css, open_tab, role }
 
-import ./steps { drag, logged }
+import ./steps { drag, logged, open_scene }
 
 with test_tabs
 
@@ -74,7 +74,7 @@ test "nor for a pole that was swapped for a new one of the same name" {
 test "there's room beside each entry for its whole number" {
   set_time_limit(120s)
   poles = List.filled_by(8, index => "p.{index}.{index * 200}.0.1")
-  tab = open_tab("/#{poles.join("_")}_c.2000.-500_c.2000.500_c.-900.0_jump")
+  tab = open_scene(poles.join("_"), path: "c.2000.-500_c.2000.500_c.-900.0")
   for reversals in 1..=13 {
     tab.press("r")
     room = tab.bounding_box(css(".jumps li:first-child")).x - tab.bounding_box(role(:log)).x

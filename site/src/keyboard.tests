@@ -5,7 +5,7 @@ import test_tabs { BrowserTab, css, open_tab, role, wait }
 import ./grid { Point }
 import ./helpers { some_scene }
 import ./link
-import ./steps { tab_to }
+import ./steps { open_scene, tab_to }
 
 with test_tabs
 
@@ -66,7 +66,7 @@ test "the keys alone can build a scene from scratch" {
 
 test "H adds nothing to a path that has all 40 handles" {
   handles = List.filled_by(40, i => "c.{i * 50}.{i % 2 * 500}")
-  tab = open_tab("/#{handles.join("_")}_jump")
+  tab = open_scene("", path: handles.join("_"))
   tab.press_in(role(:button, "Handle 40"), "h")
   expect tab.count(css(".knob")) == 40 and tab.is_disabled("Undo")
 }

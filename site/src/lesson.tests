@@ -1,6 +1,6 @@
 import test_tabs { css, open_tab }
 
-import ./steps { drag, first_value, flip_switch, logged, shown_value, windings }
+import ./steps { comparison, drag, first_value, flip_switch, logged, shown_value, windings }
 
 with test_tabs
 
@@ -53,7 +53,7 @@ test "the path can run through a cancelled pole" {
   drag(tab, [(0.6, 0.2), (-1, 0)])
   expect shown_value(tab) == "withheld"
   drag(tab, [(1, 1.5), (-1, 0)])
-  expect tab.texts(css(".readout dd")) == ["0", "0"]
+  expect comparison(tab) == ["0", "0"]
   expect logged(tab) == ["Pole A was cancelled. Zero 1 was moved. Jumped by (13 − 9i)π/10"]
 }
 

@@ -2,7 +2,8 @@ import math { pi, tau }
 import test_tabs { BrowserTab, css, open_tab, role }
 
 import ./steps {
-  click_at, drag, drawn_path, first_value, logged, move_to, press_at, shown_value, windings,
+  checked_value, click_at, drag, drawn_path, first_value, logged, move_to, open_scene, press_at,
+  shown_value, small_loop, windings,
 }
 
 with test_tabs
@@ -63,8 +64,7 @@ fn around(radius: F64, from: F64, to: F64) -> List<(F64, F64)> {
 fn draw(tab: BrowserTab, places: [(F64, F64)]) -> List<Text> {
   tab.click("Draw a path")
   drag(tab, places)
-  expect shown_value(tab) == "withheld" or tab.has_text(css(".verdict"), "They agree.")
-  windings(tab) + [shown_value(tab)]
+  windings(tab) + [checked_value(tab)]
 }
 
 test "a drawn Feynman contour passes between the poles" {
@@ -85,7 +85,7 @@ test "a drawn semicircle is closed by a straight line" {
 
 test "a drawn keyhole leaves out the pole in its eye" {
   set_time_limit(120s)
-  tab = open_tab("/#p.0.0.0.1_p.1.-1000.0.1_s.3000.0_s.0.2500_s.-3000.0_jump")
+  tab = open_scene("p.0.0.0.1_p.1.-1000.0.1")
   (outer, inner) = ((0.15 / 2.4).asin(), (0.15 / 0.25).asin())
   keyhole = around(2.4, outer, tau - outer)
     + straight(2.395, 0.2, -0.15)
@@ -96,7 +96,7 @@ test "a drawn keyhole leaves out the pole in its eye" {
 
 test "a loop that the path can't follow keeps the old path, and says why" {
   set_time_limit(120s)
-  tab = open_tab("/#p.0.0.0.1_p.1.3900.0.1_s.900.0_s.0.900_s.-900.0_jump")
+  tab = open_scene("p.0.0.0.1_p.1.3900.0.1", path: small_loop)
   path = drawn_path(tab)
   tab.click("Draw a path")
   drag(tab, [(3, -1), (4.3, -1), (4.3, 1), (3, 1)])

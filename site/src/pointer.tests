@@ -1,6 +1,8 @@
 import test_tabs { BrowserTab, css, open_tab, role, wait }
 
-import ./steps { click_at, drag, drawn_path, first_value, move_to, press_at, shown_value, windings }
+import ./steps {
+  click_at, comparison, drag, drawn_path, first_value, move_to, press_at, shown_value, windings,
+}
 
 with test_tabs
 
@@ -19,7 +21,7 @@ test "pulling a handle over a pole withholds the value, names the pole, and then
   tab.pointer_up()
   expect windings(tab) == ["+1", "+1", "0"]
   expect shown_value(tab) == "= 2π"
-  expect tab.texts(css(".readout dd")) == ["6.283185", "6.283185"]
+  expect comparison(tab) == ["6.283185", "6.283185"]
 }
 
 test "dragging the background slides the whole path" {

@@ -4,21 +4,17 @@ import test_tabs { BrowserTab, css, open_tab }
 import ./complex { Complex }
 import ./helpers { some_scene }
 import ./link
-import ./steps { shown_value, windings }
+import ./steps { adds, comparison, open_scene, reasons, shown_value, square, windings }
 
 with test_tabs
-
-// Opens a link to these marks, inside a counterclockwise square whose sides are at ±2.8.
-fn open_in_square(marks: [Text]) -> BrowserTab {
-  open_tab("/#{marks.join("_")}_c.2800.-2800_c.2800.2800_c.-2800.2800_c.-2800.-2800_jump")
-}
 
 // The function is z²⁴ / (z - 0.5), so the integral is 2πi / 2²⁴. At the square's corners it's over
 // 10¹³, so the sampling gives nothing but its rounding errors.
 test "where rounding spoils the sampling, each method's row shows its own answer" {
-  tab = open_in_square(List.filled_by(8, index => "z.{index}.0.0.3") + ["p.0.500.0.1"])
+  zeros = List.filled_by(8, index => "z.{index}.0.0.3").join("_")
+  tab = open_scene("{zeros}_p.0.500.0.1", path: square)
   expect tab.texts(css(".readout dt")) == ["Adding up residues", "Integrating numerically"]
-  expect tab.texts(css(".readout dd")) == ["3.74507×10⁻⁷i", "−0.00390625 − 0.01367188i"]
+  expect comparison(tab) == ["3.74507×10⁻⁷i", "−0.00390625 − 0.01367188i"]
   expect shown_value(tab) == "= 3.745×10⁻⁷i"
   expect tab.has_text(css(".verdict"), "rounding spoils the sampling")
   expect tab.count(css(".verdict.agreed")) == 0
@@ -29,23 +25,23 @@ test "where rounding spoils the sampling, each method's row shows its own answer
 
 // B is well inside, F is cancelled, and G is just 0.1 from the path.
 test "the warning names every pole that's too close, and no other" {
-  tab = open_in_square([
+  marks = [
     "p.0.2800.0.1", "p.1.0.0.1", "p.2.0.2899.1", "p.3.-2701.0.2", "p.4.0.2899.1",
     "p.5.0.-2800.1", "z.0.0.-2800.1", "p.6.2700.1000.1",
-  ])
-  expect tab.texts(css(".readout strong")) == ["The path is too close to poles A, C+E and D."]
+  ]
+  tab = open_scene(marks.join("_"), path: square)
+  expect reasons(tab) == ["The path is too close to poles A, C+E and D."]
   expect tab.has_text(css(".readout .too-close"), "Keep at least 0.1 away")
   expect shown_value(tab) == "withheld" and tab.count(css(".curve.withheld")) == 1
   expect windings(tab) == ["too close", "+1", "too close", "too close", "+1"]
   expect tab.texts(css(".halo.too-close")) == ["A", "C+E", "D"]
-  expect tab.texts(css("tbody tr > :last-child")).map(adds => adds == "?")
-    == [true, false, true, true, false]
+  expect adds(tab).map(share => share == "?") == [true, false, true, true, false]
 }
 
 // The function has no poles, and is so large on this path that the sampling is well off 0.
 test "the verdict doesn't contradict the two rows above it" {
-  tab = open_in_square(List.filled_by(8, index => "z.{index}.500.300.3"))
-  rows = tab.texts(css(".readout dd"))
+  tab = open_scene(List.filled_by(8, index => "z.{index}.500.300.3").join("_"), path: square)
+  rows = comparison(tab)
   expect rows[0] == "0" and rows[1] != "0" and tab.has_text(css(".verdict"), "They differ")
 }
 
@@ -54,8 +50,8 @@ test "the numerical row keeps a small part that the sampling got right" {
     + "_p.5.3450.1100.3_p.6.-2200.-2650.3"
   zeros = "z.0.-2550.-1650.3_z.1.0.500.1_z.2.2150.1100.1_z.3.1450.1250.2_z.4.-1150.-1050.2"
   path = "c.215.-2069_s.2015.2368_s.3555.1130_s.-426.1868_s.1989.10_s.-2926.438"
-  tab = open_tab("/#{poles}_{zeros}_{path}_jump")
-  rows = tab.texts(css(".readout dd"))
+  tab = open_scene("{poles}_{zeros}", path: path)
+  rows = comparison(tab)
   expect rows[0] == "8.44754×10⁻⁶ − 2.479583×10⁻⁶i" and tab.has_text(css(".verdict"), "They agree")
   expect rows[1].ends_with("×10⁻⁶i")
 }
@@ -89,7 +85,7 @@ test "the difference that's stated is the one between the two rows, and decides 
   var dice = random.new(1), agreed = 0, differed = 0
   for _ in 0..80 {
     tab.visit("/#{link.encode(some_scene(edit dice))}")
-    [by_residues, by_sampling] = tab.texts(css(".readout dd")).map(read_complex) else continue
+    [by_residues, by_sampling] = comparison(tab).map(read_complex) else continue
     sentence = tab.texts(css(".verdict"))[0]
     number = sentence.words().list().first_where(word => word[0].is_digit()) else panic("no number")
     stated = read_real(number[..number.size - 1])

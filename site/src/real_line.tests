@@ -1,31 +1,26 @@
 // The cases that the real line was specified by, played on the page.
 import test_tabs { BrowserTab, css, open_tab, role, wait }
 
-import ./steps { drawn_path, flip_switch, logged, shown_value, windings }
+import ./steps {
+  adds, checked_value, comparison, drawn_path, flip_switch, logged, open_scene, reasons,
+  shown_value, windings,
+}
 
 with test_tabs
 
-// Opens a link to these marks, with the switch on.
-fn open_line(marks: Str) -> BrowserTab { open_tab("/#{marks}_s.900.0_s.0.900_s.-900.0_line_jump") }
-
-// The loop, the arc and the line. Wherever there's a value, the sampling has to agree with it.
+// The loop, the arc and the line, which is the page's value. All three are withheld together.
 fn amounts(tab: BrowserTab) -> List<Text> {
-  shown = tab.texts(css(".amounts b"))
-  if shown[2] == "withheld" {
-    expect shown_value(tab) == "withheld" and not reasons(tab).is_empty()
-    expect shown == List.filled(3, "withheld") and tab.count(css(".readout dd")) == 0
+  (shown, value) = (tab.texts(css(".amounts b")), checked_value(tab))
+  expect if shown[2] == "withheld" {
+    value == "withheld" and shown == List.filled(3, "withheld")
   } else {
-    rows = tab.texts(css(".readout dd"))
-    expect shown_value(tab) == "= {shown[2]}" and reasons(tab).is_empty()
-    expect rows[0] == rows[1] and tab.has_text(css(".verdict"), "They agree.")
+    value == "= {shown[2]}"
   }
 
   shown
 }
 
 fn line(tab: BrowserTab) -> Text { amounts(tab)[2] }
-fn reasons(tab: BrowserTab) -> List<Text> { tab.texts(css(".readout strong")) }
-fn adds(tab: BrowserTab) -> List<Text> { tab.texts(css("tbody tr > :last-child")) }
 fn asks_for_symmetry(tab: BrowserTab) -> Bool { tab.has_text(css(".readout"), "symmetric limits") }
 
 fn signs(tab: BrowserTab) -> List<Text> { tab.texts(css(".formula > :is(.principal, .sign)")) }
@@ -52,7 +47,7 @@ test "a real integral is π whichever way it's closed" {
 }
 
 test "with one pole the arc adds half a turn, and with a zero too there's no value" {
-  tab = open_line("p.0.0.1000.1")
+  tab = open_scene("p.0.0.1000.1", is_on_line: true)
   expect amounts(tab) == ["2πi", "πi", "πi"] and asks_for_symmetry(tab)
   tab.click("Close below")
   expect amounts(tab) == ["0", "−πi", "πi"]
@@ -67,12 +62,12 @@ test "with one pole the arc adds half a turn, and with a zero too there's no val
 }
 
 test "Feynman's choices give the exact limit, and a change of side is logged" {
-  tab = open_line("p.0.1500.0.1_p.1.-1500.0.1")
+  tab = open_scene("p.0.1500.0.1_p.1.-1500.0.1", is_on_line: true)
   expect line(tab) == "withheld" and reasons(tab) == ["The path is too close to poles A and B."]
   tab.click("Pole A: −iε")
   tab.click("Pole B: +iε")
   expect windings(tab) == ["0", "+1"] and line(tab) == "−2πi/3"
-  expect tab.texts(css(".readout dd"))[1] == "−2.094395i"
+  expect comparison(tab)[1] == "−2.094395i"
 
   // The path goes over A and under B, and the picture's y points down.
   drawn = tab.attribute(css(".real-line .line:not(.arc)"), "points") else ""
@@ -85,7 +80,7 @@ test "Feynman's choices give the exact limit, and a change of side is logged" {
 }
 
 test "a principal value lies halfway between the two detours, and it's all kept in the address" {
-  tab = open_line("p.0.0.0.1_p.1.0.1000.1")
+  tab = open_scene("p.0.0.0.1_p.1.0.1000.1", is_on_line: true)
   tab.click("Pole A: principal value")
   expect windings(tab) == ["on the path", "+1"] and adds(tab) == ["−π", "2π"] and line(tab) == "π"
   tab.click("Close below")
@@ -102,7 +97,7 @@ test "a principal value lies halfway between the two detours, and it's all kept 
 }
 
 test "the integral is marked PV while a pole is on the path" {
-  tab = open_line("p.0.0.0.1.principal_p.1.0.1000.1")
+  tab = open_scene("p.0.0.0.1.principal_p.1.0.1000.1", is_on_line: true)
   expect signs(tab) == ["PV", "∫"] and line(tab) == "π"
   tab.click("Pole A: −iε")
   expect signs(tab) == ["∫"] and line(tab) == "2π"
@@ -114,16 +109,16 @@ test "the integral is marked PV while a pole is on the path" {
 }
 
 test "the PV mark follows the windings, and not the choices or the value" {
-  double = open_line("p.0.0.0.2.principal_p.1.0.1000.1")
+  double = open_scene("p.0.0.0.2.principal_p.1.0.1000.1", is_on_line: true)
   expect windings(double)[0] == "on the path" and line(double) == "withheld"
   expect signs(double) == ["PV", "∫"]
   for other in ["z.0.0.0.1", "p.2.0.0.1.plus", "p.2.0.0.1"] {
-    expect signs(open_line("p.0.0.0.1.principal_p.1.0.1000.1_{other}")) == ["∫"]
+    expect signs(open_scene("p.0.0.0.1.principal_p.1.0.1000.1_{other}", is_on_line: true)) == ["∫"]
   }
 }
 
 test "a double pole has no principal value until a zero makes it simple" {
-  tab = open_line("p.0.0.0.2.minus_p.1.0.1000.1")
+  tab = open_scene("p.0.0.0.2.minus_p.1.0.1000.1", is_on_line: true)
   expect line(tab) == "−2πi"
   tab.click("Pole A: principal value")
   expect line(tab) == "withheld" and reasons(tab) == ["There’s no principal value at pole A."]
@@ -134,7 +129,7 @@ test "a double pole has no principal value until a zero makes it simple" {
 }
 
 test "poles at one place pinch the path if their choices differ, unless they're cancelled" {
-  tab = open_line("p.0.0.0.1.minus_p.1.0.0.1.minus_p.2.0.1000.1")
+  tab = open_scene("p.0.0.0.1.minus_p.1.0.0.1.minus_p.2.0.1000.1", is_on_line: true)
   expect line(tab) == "−2πi"
   tab.tap("Pole A: +iε")
   expect line(tab) == "withheld" and reasons(tab) == ["Poles A+B pinch the path."]
@@ -146,13 +141,13 @@ test "poles at one place pinch the path if their choices differ, unless they're 
 }
 
 test "no choice helps a pole that's just off the axis, or matters to one that's clear of it" {
-  tab = open_line("p.0.1000.99.1.plus_p.1.0.-1000.1")
+  tab = open_scene("p.0.1000.99.1.plus_p.1.0.-1000.1", is_on_line: true)
   expect line(tab) == "withheld" and reasons(tab) == ["The path is too close to pole A."]
   type_place(tab, "Pole A", "1", "0.1")
   for choice in ["+iε", "−iε", "principal value", "none"] {
     tab.click("Pole A: {choice}")
     expect line(tab) == "(220 + 200i)π/221" and logged(tab).is_empty()
-    expect tab.texts(css(".readout dd"))[0] == "3.127377 + 2.84307i"
+    expect comparison(tab)[0] == "3.127377 + 2.84307i"
   }
 }
 
@@ -171,7 +166,7 @@ test "a choice is remembered while the switch is off, but doesn't count" {
 
 test "every reason that applies is shown, and it all fits a phone" {
   poles = "p.0.-3000.0.1_p.1.0.0.1.plus_p.2.0.0.1.minus_p.3.2000.0.2.principal"
-  tab = open_line("{poles}_z.0.0.2000.3_z.1.0.2000.2")
+  tab = open_scene("{poles}_z.0.0.2000.3_z.1.0.2000.2", is_on_line: true)
   expect reasons(tab) == [
     "The path is too close to pole A.",
     "Poles B+C pinch the path.",

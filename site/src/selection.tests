@@ -3,16 +3,10 @@ import random
 import test_tabs { BrowserTab, css, open_tab, role, wait }
 
 import ./sight { Sight }
-import ./steps { drag, drawn_path, first_value, shown_value, tab_to }
+import ./steps { drag, drawn_path, first_value, marked, open_scene, shown_value, tab_to }
 import ./wording
 
 with test_tabs
-
-// The name of the piece that's marked on the plane.
-fn marked(tab: BrowserTab) -> Text? {
-  if tab.count(css(".selected")) == 0 { return none }
-  tab.attribute(css(".selected"), "aria-label")
-}
 
 test "after Escape, the keys leave alone the piece that still has the focus" {
   tab = open_tab("/")
@@ -183,16 +177,20 @@ test "taps reach each piece at a place in turn, and change nothing else" {
   (is_finger, is_on_line) = (seed % 2 == 0, seed % 4 == 3)
 
   // Each piece is at 1 + i, or else just beside it, where the taps mustn't stray.
-  var words = List<Text>(), stacked: List<Text> = []
+  var marks = List<Text>(), handles = List<Text>(), stacked: List<Text> = []
   for name in ["Pole A", "Zero 1", "Pole B", "Zero 2", "Handle 1", "Handle 2", "Handle 3"] {
     x = if name == "Pole A" or dice.below(3) > 0 { 1000 } else { 1100 }
     is_handle = name.starts_with("Handle")
     if x == 1000 and not (is_handle and is_on_line) { stacked.push(name) }
     kind = if name.starts_with("Pole") { "p" } else { "z" }
-    words.push(if is_handle { "s.{x}.1000" } else { "{kind}.{words.size / 2}.{x}.1000.1" })
+    if is_handle {
+      handles.push("s.{x}.1000")
+    } else {
+      marks.push("{kind}.{marks.size / 2}.{x}.1000.1")
+    }
   }
 
-  tab = open_tab("/#{words.join("_")}_s.-2000.0{if is_on_line { "_line" } else { "" }}_jump")
+  tab = open_scene(marks.join("_"), path: "{handles.join("_")}_s.-2000.0", is_on_line: is_on_line)
   if not is_on_line { tab.focus(role(:button, "The path")) }
   var reached = List<Text>()
   for _ in 0..2 * stacked.size {

@@ -12,7 +12,7 @@ import ./marks { Mark, Name, Order }
 import ./notation
 import ./rational { Rational }
 import ./sight { Sight }
-import ./steps { logged, move_to, shown_value, windings }
+import ./steps { logged, marked, move_to, reasons, shown_value, windings }
 import ./wording
 
 with test_tabs
@@ -84,7 +84,7 @@ fn Session.look(edit self) {
 
 // The poles that the warning names.
 fn blamed(tab: BrowserTab) -> List<Text> {
-  warning = tab.texts(css(".readout strong")).join(" ").replace(",", "").replace(".", "")
+  warning = reasons(tab).join(" ").replace(",", "").replace(".", "")
   var names = List<Text>()
   for word in warning.words() {
     if word[0] is 'A'..='H' { names.push(word) }
@@ -257,7 +257,7 @@ fn Session.circle(edit self, pole: Mark) {
   before = copy @seen
   @play(:key_on(pole.name, "o"))
   expect @seen.marks == before.marks and @seen.line == before.line
-  expect @tab.attribute(css(".selected"), "aria-label") == wording.subject(pole.name)
+  expect marked(@tab) == wording.subject(pole.name)
   if before.line is not none or pole.at.x.abs() > 3790 or pole.at.y.abs() > 2790 { return }
 
   expect @seen.handles == 6 and @seen.path[0].y == pole.at.y and @seen.path[0].x > pole.at.x

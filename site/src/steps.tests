@@ -1,7 +1,18 @@
 // What page tests do to the plane and read from it. Places are as they're written on the axes.
-import test_tabs { BrowserTab, css, role }
+import test_tabs { BrowserTab, css, open_tab, role }
 
 import ./complex { Complex }
+
+// These paths go counterclockwise. The square's sides are at ±2.8 and ±2.8i.
+const wide_loop = "s.3000.0_s.0.2500_s.-3000.0"
+pub const small_loop = "s.900.0_s.0.900_s.-900.0"
+pub const square = "c.2800.-2800_c.2800.2800_c.-2800.2800_c.-2800.-2800"
+
+// Opens a link to a scene. Its marks and its path are written as link.stet says, in grid steps.
+pub fn open_scene(marks: Str, path: Str = wide_loop, is_on_line: Bool = false) -> BrowserTab {
+  words = [marks, path, if is_on_line { "line" } else { "" }, "jump"]
+  open_tab("/#{words.filter(word => not word.is_empty()).join("_")}")
+}
 
 pub fn move_to(tab: BrowserTab, re: F64, im: F64) {
   tab.point_at(css("#plane"), re * 100.0, im * -100.0)
@@ -33,7 +44,31 @@ pub fn tab_to(tab: BrowserTab, target: Str) {
 }
 
 pub fn shown_value(tab: BrowserTab) -> Text { tab.texts(css(".value")).join("") }
+pub fn reasons(tab: BrowserTab) -> List<Text> { tab.texts(css(".readout strong")) }
+pub fn comparison(tab: BrowserTab) -> List<Text> { tab.texts(css(".readout dd")) }
+
+// The value that's shown. The sampling has to agree with it, and a withheld one needs a reason.
+pub fn checked_value(tab: BrowserTab) -> Text {
+  shown = shown_value(tab)
+  if shown == "withheld" {
+    expect not reasons(tab).is_empty() and tab.count(css(".readout dd")) == 0
+  } else {
+    rows = comparison(tab)
+    expect reasons(tab).is_empty()
+    expect rows[0] == rows[1] and tab.has_text(css(".verdict"), "They agree.")
+  }
+
+  shown
+}
+
+// The name of the piece that's marked on the plane as selected.
+pub fn marked(tab: BrowserTab) -> Text? {
+  if tab.count(css(".selected")) == 0 { return none }
+  tab.attribute(css(".selected"), "aria-label")
+}
+
 pub fn windings(tab: BrowserTab) -> List<Text> { tab.texts(css("tbody tr > :nth-child(2)")) }
+pub fn adds(tab: BrowserTab) -> List<Text> { tab.texts(css("tbody tr > :last-child")) }
 
 pub const first_value = "= (2 + 4i)π/5"
 
