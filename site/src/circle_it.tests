@@ -1,6 +1,8 @@
 // Circle it, played on the page. The first six tests are the cases that it was specified by.
 import test_tabs { BrowserTab, css, open_tab, role, wait }
 
+import ./helpers { point }
+import ./sight { handles }
 import ./steps {
   checked_value, click_at, drag, drawn_path, first_value, flip_switch, logged, marked, move_to,
   open_scene, press_at, reasons, shown_value, windings,
@@ -13,20 +15,15 @@ fn circle(tab: BrowserTab, pole: Str) {
   tab.click(role(:button, "Circle it"))
 }
 
-// These are places in the picture, where a unit is 100 and y points down.
-fn handles(tab: BrowserTab) -> List<Text> {
-  List.filled_by(tab.count(css(".knob")), index => {
-    shift = tab.attribute(role(:button, "Handle {index + 1}"), "transform") else panic("no place")
-    shift.replace("translate(", "").replace(")", "")
-  })
-}
-
 test "circling B shows its own contribution, and one undo brings back the old path" {
   tab = open_tab("/")
   (old_path, formula) = (drawn_path(tab), tab.texts(css(".formula")))
   click_at(tab, 1, 1)
   tab.click("Circle it")
-  expect handles(tab) == ["150 -100", "125 -143.3", "75 -143.3", "50 -100", "75 -56.7", "125 -56.7"]
+  expect handles(tab).map(handle => handle.at) == [
+    point(1.5, 1), point(1.25, 1.433), point(0.75, 1.433), point(0.5, 1), point(0.75, 0.567),
+    point(1.25, 0.567),
+  ]
   expect windings(tab) == ["0", "+1", "0"] and checked_value(tab) == "= (8 − 4i)π/5"
   expect logged(tab).reversed() == [
     "Pole A: winding +1 → 0. Jumped by (−2 − 4i)π/5",
@@ -70,28 +67,28 @@ test "a path that went twice around goes once, and the circle is kept in the add
 test "the circle goes halfway to a pole that's near" {
   tab = open_scene("p.0.0.0.1_p.1.600.0.1")
   circle(tab, "A")
-  expect handles(tab)[0] == "30 0" and checked_value(tab) == "= −10πi/3"
+  expect handles(tab)[0].at == point(0.3, 0) and checked_value(tab) == "= −10πi/3"
   circle(tab, "B")
-  expect handles(tab)[0] == "90 0" and checked_value(tab) == "= 10πi/3"
+  expect handles(tab)[0].at == point(0.9, 0) and checked_value(tab) == "= 10πi/3"
 }
 
 test "poles at one place are circled as one" {
   tab = open_scene("p.0.0.0.1_p.1.0.0.1_p.2.2000.0.1")
   circle(tab, each("A", "B"))
-  expect handles(tab)[0] == "50 0" and checked_value(tab) == "= −πi/2"
+  expect handles(tab)[0].at == point(0.5, 0) and checked_value(tab) == "= −πi/2"
   expect tab.texts(css(".halo")) == ["A+B ↺ +1", "C"]
 }
 
 test "a cancelled pole isn't in the way, and can be circled, but a zero can't" {
   tab = open_scene("p.0.0.0.1_p.1.800.0.1_z.0.800.0.1")
   circle(tab, "A")
-  expect handles(tab)[0] == "50 0" and checked_value(tab) == "= 2πi"
+  expect handles(tab)[0].at == point(0.5, 0) and checked_value(tab) == "= 2πi"
   circle(tab, "B")
-  expect handles(tab)[0] == "120 0" and checked_value(tab) == "= 0"
+  expect handles(tab)[0].at == point(1.2, 0) and checked_value(tab) == "= 0"
   circle(tab, "A")
   tab.focus(role(:button, "Zero 1"))
   tab.press("o")
-  expect not tab.is_visible("Circle it") and handles(tab)[0] == "50 0"
+  expect not tab.is_visible("Circle it") and handles(tab)[0].at == point(0.5, 0)
 }
 
 test "with a handle, the path or nothing selected, there's no button and O does nothing" {
@@ -111,7 +108,7 @@ test "the circle is an ordinary path, which stays behind when its pole moves" {
   drag(tab, [(1, 1), (2, 1)])
   expect drawn_path(tab) == path and checked_value(tab) == "= 0"
   drag(tab, [(1.5, 1), (2.6, 1)])
-  expect handles(tab)[0] == "260 -100" and windings(tab) == ["0", "+1", "0"]
+  expect handles(tab)[0].at == point(2.6, 1) and windings(tab) == ["0", "+1", "0"]
 }
 
 test "the circle goes around a place that's just been typed" {
@@ -119,7 +116,7 @@ test "the circle goes around a place that's just been typed" {
   click_at(tab, 1, 1)
   tab.type("Re", "2.345")
   tab.click("Circle it")
-  expect handles(tab)[0] == "284.5 -100" and windings(tab) == ["0", "+1", "0"]
+  expect handles(tab)[0].at == point(2.845, 1) and windings(tab) == ["0", "+1", "0"]
 }
 
 test "O does nothing while a pole is being dragged" {
@@ -145,7 +142,7 @@ test "Circle it is off while the real line is on" {
 test "near the edge the circle is smaller, and can still be shared" {
   tab = open_scene("p.0.3700.-2500.1")
   circle(tab, "A")
-  expect handles(tab)[0] == "390 250" and checked_value(tab) == "= 2πi"
+  expect handles(tab)[0].at == point(3.9, -2.5) and checked_value(tab) == "= 2πi"
   wait(300ms)
   expect handles(open_tab(tab.address())) == handles(tab)
 }
@@ -162,7 +159,9 @@ test "where there's no room for a circle, the path stays and the page says why" 
 test "a circle between two poles that are very near is too close to both" {
   tab = open_scene("p.0.0.-1000.1_p.1.150.-1000.1")
   circle(tab, "A")
-  expect handles(tab)[0] == "7.5 100" and shown_value(tab) == "withheld" and logged(tab).is_empty()
+  expect handles(tab)[0].at == point(0.075, -1)
+    and shown_value(tab) == "withheld"
+    and logged(tab).is_empty()
   expect reasons(tab) == ["The path is too close to poles A and B."]
 }
 

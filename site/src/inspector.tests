@@ -65,32 +65,21 @@ test "what's been typed is kept when a finger taps the plane" {
   tab = open_tab("/")
   click_at(tab, -1, 0)
   tab.type("Re", "3")
-  tab.finger_down(css("#plane"), 100, -100)
-  tab.finger_up()
+  drag(tab, [(1, 1)], is_finger: true)
   expect tab.texts(css("tbody tr > :first-child"))[0] == "A at 3"
 }
 
 test "what's been typed is kept, whatever is done on the plane next" {
   set_time_limit(240s)
   (is_finger, has_pen, is_drag) = (each(false, true), each(false, true), each(false, true))
-  (x, y) = each((100.0, -100.0), (60.0, -20.0), (-300.0, 200.0))
+  (re, im) = each((1.0, 1.0), (0.6, 0.2), (-3.0, -2.0))
   tab = open_tab("/")
   if has_pen { tab.click("Draw a path") }
   tab.focus(role(:button, "Pole A"))
   tab.type("Re", "3")
 
-  route: List<(F64, F64)> = if is_drag { [(x + 150.0, y), (x + 150.0, y + 80.0)] } else { [] }
-  if is_finger {
-    tab.finger_down(css("#plane"), x, y)
-    for (next_x, next_y) in route { tab.finger_move(css("#plane"), next_x, next_y) }
-    tab.finger_up()
-  } else {
-    tab.point_at(css("#plane"), x, y)
-    tab.pointer_down()
-    for (next_x, next_y) in route { tab.point_at(css("#plane"), next_x, next_y) }
-    tab.pointer_up()
-  }
-
+  route = [(re, im), (re + 1.5, im), (re + 1.5, im - 0.8)]
+  drag(tab, route[..if is_drag { 3 } else { 1 }], is_finger: is_finger)
   expect tab.texts(css("tbody tr > :first-child"))[0] == "A at 3"
 }
 

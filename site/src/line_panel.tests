@@ -64,9 +64,7 @@ test "a finger works the switch and the arc, and drags a pole onto the axis" {
   tab = open_real_integral()
   tab.tap(role(:switch))
   tab.tap("Close below")
-  tab.finger_down(css("#plane"), 0, -100)
-  tab.finger_move(css("#plane"), 1, -2)
-  tab.finger_up()
+  drag(tab, [(0, 1), (0.01, 0.02)], is_finger: true)
   tab.tap("Pole A: −iε")
   expect windings(tab) == ["−1", "−1"]
 

@@ -1,7 +1,8 @@
 import test_tabs { BrowserTab, css, open_tab, role, wait }
 
 import ./steps {
-  click_at, comparison, drag, drawn_path, first_value, move_to, press_at, shown_value, windings,
+  click_at, comparison, drag, drawn_path, first_value, move_to, press_at, shown_value, slide_to,
+  touch_at, windings,
 }
 
 with test_tabs
@@ -88,10 +89,10 @@ test "leaving the window puts back what's being dragged" {
 
 test "a second finger is ignored, and an interrupted touch is put back" {
   tab = open_tab("/")
-  tab.finger_down(css("#plane"), 60, -20)
-  tab.finger_move(css("#plane"), 180, -120)
-  tab.finger_down(css("#plane"), -100, 0, finger: 2)
-  tab.finger_move(css("#plane"), 300, 200, finger: 2)
+  touch_at(tab, 0.6, 0.2)
+  slide_to(tab, 1.8, 1.2)
+  touch_at(tab, -1, 0, finger: 2)
+  slide_to(tab, 3, -2, finger: 2)
   tab.finger_up(finger: 2)
   expect shown_value(tab) == "= 2π"
   tab.cancel_touch()
@@ -102,7 +103,7 @@ test "a palm that's rejected doesn't end another pointer's drag" {
   tab = open_tab("/")
   press_at(tab, 0.6, 0.2)
   move_to(tab, 1.8, 1.2)
-  tab.finger_down(css("#plane"), -300, 200)
+  touch_at(tab, -3, -2)
   tab.cancel_touch()
   tab.pointer_up()
   expect shown_value(tab) == "= 2π"
@@ -118,8 +119,8 @@ fn after_a_drag(tab: BrowserTab, has_pen: Bool, stray: Stray?, after: Int) -> (T
     move_to(tab, re, im)
     if i == 0 { tab.pointer_down() }
     if i != after or stray is none { continue }
-    tab.finger_down(css("#plane"), -100, 0)
-    tab.finger_move(css("#plane"), -300, 200)
+    touch_at(tab, -1, 0)
+    slide_to(tab, -3, -2)
     if stray == :lifts { tab.finger_up() }
     if stray == :is_cancelled { tab.cancel_touch() }
   }

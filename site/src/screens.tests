@@ -6,7 +6,7 @@ import ./experiments { Experiment }
 import ./helpers { some_line_scene, some_scene }
 import ./link
 import ./scene { Scene }
-import ./steps { first_value, shown_value }
+import ./steps { drag, first_value, shown_value }
 
 with test_tabs
 
@@ -133,9 +133,7 @@ test "a phone on its side shows the board with the value, and can be scrolled fr
   }
 
   expect phone.can_show(["#plane", ".value"])
-  phone.tab.finger_down(css("#plane"), -300, 200)
-  phone.tab.finger_move(css("#plane"), -100, 100)
-  phone.tab.finger_up()
+  drag(phone.tab, [(-3, -2), (-1, -1)], is_finger: true)
   expect shown_value(phone.tab) == "= (8 − 4i)π/5"
 }
 

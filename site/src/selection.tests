@@ -2,7 +2,7 @@
 import random
 import test_tabs { BrowserTab, css, open_tab, role, wait }
 
-import ./sight { Sight }
+import ./sight { Sight, handles }
 import ./steps { drag, drawn_path, first_value, marked, open_scene, shown_value, tab_to }
 import ./wording
 
@@ -45,12 +45,11 @@ fn pieces(tab: BrowserTab, ids: [Text]) -> List<Seen> {
     Seen { id: name, name, look: "{mark.at.x} {mark.at.y}" }
   })
 
-  expect tab.count(css(".knob")) == ids.size
-  for index, id in ids {
-    knob = ":nth-child({index + 1} of .knob)"
-    place = tab.attribute(css(knob), "transform") else panic("a handle has no place")
-    rounding = tab.attribute(css("{knob} rect"), "rx") else panic("a handle has no shape")
-    seen.push(Seen { id, name: "Handle {index + 1}", look: "{place} {rounding}" })
+  drawn = handles(tab)
+  expect drawn.size == ids.size
+  for index, handle in drawn {
+    look = "{handle.at.x} {handle.at.y} {handle.is_corner}"
+    seen.push(Seen { id: ids[index], name: "Handle {index + 1}", look })
   }
 
   seen
@@ -141,31 +140,23 @@ test "undo deselects a pole when it goes to another experiment, and a handle on 
   expect marked(tab) is none and tab.count(css(".marker")) == 4 and not tab.is_disabled("Redo")
 }
 
-// Presses at the first place and lets go at the last, with a finger or the mouse.
-fn touch(tab: BrowserTab, is_finger: Bool, places: [(F64, F64)]) {
-  if not is_finger { return drag(tab, places) }
-  tab.finger_down(css("#plane"), places[0].0 * 100.0, places[0].1 * -100.0)
-  for (re, im) in places[1..] { tab.finger_move(css("#plane"), re * 100.0, im * -100.0) }
-  tab.finger_up()
-}
-
 test "a click or a tap selects a cancelled pole, which can then be circled or dragged" {
   (tab, is_finger) = (open_tab("/"), each(false, true))
   tab.type("Experiment", "7. Cancel a pole")
-  touch(tab, is_finger, [(1, 1.5), (-1, 0)])
+  drag(tab, [(1, 1.5), (-1, 0)], is_finger: is_finger)
   expect marked(tab) == "Zero 1"
   wait(300ms)
   address = tab.address()
-  touch(tab, is_finger, [(-1, 0)])
+  drag(tab, [(-1, 0)], is_finger: is_finger)
   wait(300ms)
   expect marked(tab) == "Pole A" and tab.address() == address
 
   tab.click("Circle it")
   expect tab.attribute("Handle 1", "transform") == "translate(-50 0)" and shown_value(tab) == "= 0"
-  touch(tab, is_finger, [(-1, 0)])
+  drag(tab, [(-1, 0)], is_finger: is_finger)
   expect marked(tab) == "Zero 1"
-  touch(tab, is_finger, [(-1, 0)])
-  touch(tab, is_finger, [(-1, 0), (-3, 0)])
+  drag(tab, [(-1, 0)], is_finger: is_finger)
+  drag(tab, [(-1, 0), (-3, 0)], is_finger: is_finger)
   expect tab.attribute(css(".selected.pole"), "transform") == "translate(-300 0)"
   expect tab.attribute(css(".marker.zero"), "transform") == "translate(-100 0)"
 }
@@ -194,14 +185,14 @@ test "taps reach each piece at a place in turn, and change nothing else" {
   if not is_on_line { tab.focus(role(:button, "The path")) }
   var reached = List<Text>()
   for _ in 0..2 * stacked.size {
-    touch(tab, is_finger, [(1, 1)])
+    drag(tab, [(1, 1)], is_finger: is_finger)
     reached.push(marked(tab) else "nothing")
   }
 
   expect reached[..stacked.size].sorted() == stacked.sorted()
   expect reached[..stacked.size] == reached[stacked.size..] and tab.is_disabled("Undo")
 
-  touch(tab, is_finger, [(1, 1), (3, -2)])
+  drag(tab, [(1, 1), (3, -2)], is_finger: is_finger)
   expect marked(tab) == reached.last()
   expect tab.count(css("#plane > [transform='translate(100 -100)'][role]")) == stacked.size - 1
 }

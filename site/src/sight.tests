@@ -7,6 +7,7 @@ import ./helpers { point }
 import ./line { Choice, Line }
 import ./marks { Mark, Name }
 import ./notation
+import ./spline { Handle }
 import ./steps { drawn_path }
 
 // While the real line is on, the path is empty.
@@ -48,18 +49,31 @@ fn drawn_line(tab: BrowserTab) -> Line {
 fn drawn_mark(tab: BrowserTab, index: Int) -> Mark {
   marker = ":nth-child({index + 1} of .marker)"
   label = tab.attribute(css(marker), "aria-label") else panic("a mark has no label")
-  shift = tab.attribute(css(marker), "transform") else panic("a mark has no place")
   name = if label.starts_with("Pole ") {
     Name { kind: :pole, index: Int(label[5] - 'A') }
   } else {
     Name { kind: :zero, index: Int(label[5] - '1') }
   }
 
-  Mark {
-    name,
-    at: parse_point(shift.replace("translate(", "").replace(")", ""), ' '),
-    order: tab.count(css("{marker} .order")) + 1,
-  }
+  Mark { name, at: drawn_place(tab, marker), order: tab.count(css("{marker} .order")) + 1 }
+}
+
+// The closed path's handles, which have to be numbered in order. A smooth one is drawn round.
+pub fn handles(tab: BrowserTab) -> List<Handle> {
+  List.filled_by(tab.count(css(".knob")), index => {
+    knob = ":nth-child({index + 1} of .knob)[role=button][aria-label='Handle {index + 1}']"
+    rounding = tab.attribute(css("{knob} rect"), "rx") else panic("a handle has no shape")
+    expect rounding is "1" | "6"
+    Handle { at: drawn_place(tab, knob), is_corner: rounding == "1" }
+  })
+}
+
+// A piece has to be drawn exactly on the grid.
+fn drawn_place(tab: BrowserTab, selector: Str) -> Point {
+  shift = tab.attribute(css(selector), "transform") else panic("a piece has no place")
+  at = parse_point(shift.replace("translate(", "").replace(")", ""), ' ')
+  expect shift == "translate({F64(at.x) / 10.0} {F64(-at.y) / 10.0})"
+  at
 }
 
 fn parse_point(pair: Str, separator: u8) -> Point {

@@ -14,8 +14,12 @@ pub fn open_scene(marks: Str, path: Str = wide_loop, is_on_line: Bool = false) -
   open_tab("/#{words.filter(word => not word.is_empty()).join("_")}")
 }
 
+// In the picture, a unit is 100 and y points down.
+fn in_picture(re: F64, im: F64) -> (F64, F64) { (re * 100.0, im * -100.0) }
+
 pub fn move_to(tab: BrowserTab, re: F64, im: F64) {
-  tab.point_at(css("#plane"), re * 100.0, im * -100.0)
+  (x, y) = in_picture(re, im)
+  tab.point_at(css("#plane"), x, y)
 }
 
 pub fn press_at(tab: BrowserTab, re: F64, im: F64) {
@@ -28,10 +32,27 @@ pub fn click_at(tab: BrowserTab, re: F64, im: F64) {
   tab.pointer_up()
 }
 
-pub fn drag(tab: BrowserTab, places: [(F64, F64)]) {
-  press_at(tab, places[0].0, places[0].1)
-  for (re, im) in places[1..] { move_to(tab, re, im) }
-  tab.pointer_up()
+pub fn touch_at(tab: BrowserTab, re: F64, im: F64, finger: Int = 1) {
+  (x, y) = in_picture(re, im)
+  tab.finger_down(css("#plane"), x, y, finger: finger)
+}
+
+pub fn slide_to(tab: BrowserTab, re: F64, im: F64, finger: Int = 1) {
+  (x, y) = in_picture(re, im)
+  tab.finger_move(css("#plane"), x, y, finger: finger)
+}
+
+// Presses at the first place and lets go at the last. With just one, that's a click or a tap.
+pub fn drag(tab: BrowserTab, places: [(F64, F64)], is_finger: Bool = false) {
+  if is_finger {
+    touch_at(tab, places[0].0, places[0].1)
+    for (re, im) in places[1..] { slide_to(tab, re, im) }
+    tab.finger_up()
+  } else {
+    press_at(tab, places[0].0, places[0].1)
+    for (re, im) in places[1..] { move_to(tab, re, im) }
+    tab.pointer_up()
+  }
 }
 
 pub fn tab_to(tab: BrowserTab, target: Str) {
