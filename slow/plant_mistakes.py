@@ -111,7 +111,7 @@ MISTAKES = [
     ("a typed place is rounded down", "inspector", ".round().to_int", ".floor().to_int",
      "inspector.tests"),
     ("the down arrow moves up", "commands", "move(piece, 0, -step)", "move(piece, 0, step)",
-     "inspector.tests"),
+     "keyboard.tests"),
     ("the log is numbered backward", "jump_list",
      "value={bench.jump_count - age}", "value={age + 1}", "jump_list.tests"),
     ("an uncovered pole is called cancelled", "wording",

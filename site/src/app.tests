@@ -30,17 +30,11 @@ test "the help lists the keys, which do nothing while it's open" {
   tab = open_tab("/")
   tab.click("How it works")
   expect tab.has_text(css("dl.shortcuts"), "Reverse")
+  expect tab.texts(css("dl.shortcuts"))[0].contains(" Circle it O ")
   expect tab.has_text(css("dialog"), "click or tap there again to select the next.")
   tab.press("r")
   tab.click("Close")
   expect tab.count(css("dialog")) == 0 and shown_value(tab) == first_value
-}
-
-test "a crowded scene fits a phone, with no number cut off" {
-  tab = open_tab("/")
-  tab.resize(390, 800)
-  for key in ["p", "z", "p", "z", "p", "p"] { tab.press(key) }
-  expect not tab.overflows_horizontally(css("html, .poles, td"))
 }
 
 test "random use never makes the page panic" {

@@ -1,4 +1,4 @@
-// Circle it, played on the page. The first six tests are the cases that it was specified by.
+// Circle it, played on the page.
 import test_tabs { BrowserTab, css, open_tab, role, wait }
 
 import ./helpers { point }
@@ -163,13 +163,4 @@ test "a circle between two poles that are very near is too close to both" {
     and shown_value(tab) == "withheld"
     and logged(tab).is_empty()
   expect reasons(tab) == ["The path is too close to poles A and B."]
-}
-
-test "the help lists O, and the button fits a phone" {
-  tab = open_tab("/")
-  tab.resize(390, 800)
-  circle(tab, "B")
-  expect not tab.overflows_horizontally(css("html, .inspector"))
-  tab.click("How it works")
-  expect tab.texts(css("dl.shortcuts"))[0].contains(" Circle it O ")
 }

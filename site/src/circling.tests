@@ -66,8 +66,8 @@ test "a circle of any radius is drawn, and has a value once the poles are 0.21 a
   }
 }
 
-// This is a plain model, in floats. It gives the ticket's radius, and the room that the edge
-// leaves.
+// This is a plain model, in floats. It gives the radius that the other poles allow, and the room
+// that the edge leaves.
 fn radius_and_room(center: Point, function: Rational) -> (F64, F64) {
   others = function.poles.filter(other => other.at != center)
   halves = others.map(other => (Complex.at(other.at) - Complex.at(center)).abs() * 500.0)

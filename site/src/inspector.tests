@@ -106,26 +106,6 @@ test "with no poles left, the page says why the value is 0" {
   expect tab.is_visible("This function has no poles, so every closed path gives 0.")
 }
 
-test "the arrow keys slide the path past a pole" {
-  tab = open_tab("/")
-  tab.focus(role(:button, "The path"))
-  for _ in 0..5 { tab.press("shift+up") }
-  expect shown_value(tab) == "withheld"
-  tab.press("up")
-  expect windings(tab) == ["0", "0", "0"]
-  expect logged(tab) == ["Pole A: winding +1 → 0. Jumped by (−2 − 4i)π/5"]
-}
-
-test "each arrow key moves a mark 0.05 in its own direction" {
-  tab = open_tab("/")
-  tab.focus(role(:button, "Pole B"))
-  moves = [("right", "1.05 1"), ("down", "1.05 0.95"), ("left", "1 0.95"), ("up", "1 1")]
-  for (key, place) in moves {
-    tab.press(key)
-    expect "{tab.value("Re")} {tab.value("Im")}" == place
-  }
-}
-
 test "the last three handles can't be removed" {
   tab = open_tab("/")
   for _ in 0..5 { tab.press_in(role(:button, "Handle 1"), "backspace") }
@@ -141,11 +121,4 @@ test "the path runs straight between two corners" {
   }
 
   expect drawn_path(tab).contains(" -80,101.2 ")
-}
-
-test "the arrow keys still move what has the focus after an undo" {
-  tab = open_tab("/")
-  tab.focus(role(:button, "Pole A"))
-  for key in ["up", "ctrl+z", "left"] { tab.press(key) }
-  expect tab.value("Re") == "-1.05" and tab.value("Im") == "0"
 }

@@ -5,9 +5,36 @@ import test_tabs { BrowserTab, css, open_tab, role, wait }
 import ./grid { Point }
 import ./helpers { some_scene }
 import ./link
-import ./steps { open_scene, tab_to }
+import ./steps { logged, open_scene, shown_value, tab_to, windings }
 
 with test_tabs
+
+test "the arrow keys slide the path past a pole" {
+  tab = open_tab("/")
+  tab.focus(role(:button, "The path"))
+  for _ in 0..5 { tab.press("shift+up") }
+  expect shown_value(tab) == "withheld"
+  tab.press("up")
+  expect windings(tab) == ["0", "0", "0"]
+  expect logged(tab) == ["Pole A: winding +1 → 0. Jumped by (−2 − 4i)π/5"]
+}
+
+test "each arrow key moves a mark 0.05 in its own direction" {
+  tab = open_tab("/")
+  tab.focus(role(:button, "Pole B"))
+  moves = [("right", "1.05 1"), ("down", "1.05 0.95"), ("left", "1 0.95"), ("up", "1 1")]
+  for (key, place) in moves {
+    tab.press(key)
+    expect "{tab.value("Re")} {tab.value("Im")}" == place
+  }
+}
+
+test "the arrow keys still move what's selected after an undo" {
+  tab = open_tab("/")
+  tab.focus(role(:button, "Pole A"))
+  for key in ["up", "ctrl+z", "left"] { tab.press(key) }
+  expect tab.value("Re") == "-1.05" and tab.value("Im") == "0"
+}
 
 test "the keys can change the order of a pole that isn't the last mark" {
   tab = open_tab("/")

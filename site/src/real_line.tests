@@ -1,4 +1,4 @@
-// The cases that the real line was specified by, played on the page.
+// The real line, played on the page: its amounts, its choices, its warnings and its log.
 import test_tabs { BrowserTab, css, open_tab, role, wait }
 
 import ./steps {
@@ -164,7 +164,7 @@ test "a choice is remembered while the switch is off, but doesn't count" {
   expect tab.attribute("Pole A: −iε", "aria-pressed") == "true" and line(tab) == "0"
 }
 
-test "every reason that applies is shown, and it all fits a phone" {
+test "every reason that applies is shown" {
   poles = "p.0.-3000.0.1_p.1.0.0.1.plus_p.2.0.0.1.minus_p.3.2000.0.2.principal"
   tab = open_scene("{poles}_z.0.0.2000.3_z.1.0.2000.2", is_on_line: true)
   expect reasons(tab) == [
@@ -173,7 +173,4 @@ test "every reason that applies is shown, and it all fits a phone" {
     "There’s no principal value at pole D.",
     "f doesn’t fall off at infinity.",
   ]
-
-  tab.resize(390, 800)
-  expect not tab.overflows_horizontally(css("html, .line-panel, .poles, td"))
 }

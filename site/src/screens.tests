@@ -1,12 +1,12 @@
-// The page on touch screens of every shape, from 320 pixels each way.
+// The page on screens of every shape, from 320 pixels each way.
 import random
-import test_tabs { BoundingBox, BrowserTab, css, open_blank_tab, role, wait }
+import test_tabs { BoundingBox, BrowserTab, css, open_blank_tab, open_tab, role, wait }
 
 import ./experiments { Experiment }
 import ./helpers { some_line_scene, some_scene }
 import ./link
 import ./scene { Scene }
-import ./steps { drag, first_value, shown_value }
+import ./steps { drag, first_value, open_scene, reasons, shown_value }
 
 with test_tabs
 
@@ -35,6 +35,30 @@ test "Next is on a phone's screen in each experiment, with a pole selected or no
 
     phone.tab.tap(role(:button, "Next"))
   }
+}
+
+// These three have a mouse, in a window that's as narrow as a phone.
+test "a crowded scene fits a phone, with no number cut off" {
+  tab = open_tab("/")
+  tab.resize(390, 800)
+  for key in ["p", "z", "p", "z", "p", "p"] { tab.press(key) }
+  expect not tab.overflows_horizontally(css("html, .poles, td"))
+}
+
+test "Circle it fits a phone" {
+  tab = open_tab("/")
+  tab.resize(390, 800)
+  tab.focus(role(:button, "Pole B"))
+  tab.click(role(:button, "Circle it"))
+  expect not tab.overflows_horizontally(css("html, .inspector"))
+}
+
+test "the real line fits a phone, with every reason for withholding its value" {
+  poles = "p.0.-3000.0.1_p.1.0.0.1.plus_p.2.0.0.1.minus_p.3.2000.0.2.principal"
+  tab = open_scene("{poles}_z.0.0.2000.3_z.1.0.2000.2", is_on_line: true)
+  tab.resize(390, 800)
+  expect reasons(tab).size == 4
+  expect not tab.overflows_horizontally(css("html, .line-panel, .poles, td"))
 }
 
 fn Screen.resize(edit self, width: Int, height: Int) {
