@@ -79,6 +79,16 @@ test "poles at one place are circled as one" {
   expect tab.texts(css(".halo")) == ["A+B ↺ +1", "C"]
 }
 
+test "poles at one place get one entry in the log" {
+  tab = open_scene("p.0.0.0.1_p.1.0.0.1_p.2.2000.0.1")
+  circle(tab, "C")
+  tab.click("Clear")
+  circle(tab, "A")
+  expect checked_value(tab) == "= −πi/2"
+  expect logged(tab).reversed()
+    == ["Pole A+B: winding 0 → +1. Jumped by −πi/2", "Pole C: winding +1 → 0. Jumped by −πi/2"]
+}
+
 test "a cancelled pole isn't in the way, and can be circled, but a zero can't" {
   tab = open_scene("p.0.0.0.1_p.1.800.0.1_z.0.800.0.1")
   circle(tab, "A")

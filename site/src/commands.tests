@@ -1,6 +1,8 @@
-import test_tabs { css, open_tab }
+import test_tabs { css, open_tab, role }
 
-import ./steps { comparison, drag, first_value, logged, move_to, press_at, shown_value, windings }
+import ./steps {
+  checked_value, comparison, drag, first_value, logged, move_to, press_at, shown_value, windings,
+}
 
 with test_tabs
 
@@ -30,6 +32,14 @@ test "new poles keep clear of the path and each other, and stop at eight" {
   for _ in 0..7 { tab.press("p") }
   expect windings(tab).size == 8 and tab.is_disabled("Add a pole")
   expect tab.has_text(css(".verdict"), "They agree.")
+}
+
+test "new zeros stop at eight, which leaves room for poles" {
+  tab = open_tab("/")
+  tab.focus(role(:button, "Pole B"))
+  for _ in 0..8 { tab.press("z") }
+  expect tab.count(css(".marker.zero")) == 8 and checked_value(tab) != "withheld"
+  expect tab.is_disabled("Add a zero") and not tab.is_disabled("Add a pole")
 }
 
 test "a whole drag is one step to undo" {

@@ -5,7 +5,9 @@ import test_tabs { BrowserTab, css, open_tab, role, wait }
 import ./grid { Point }
 import ./helpers { some_scene }
 import ./link
-import ./steps { logged, open_scene, shown_value, tab_to, windings }
+import ./steps {
+  checked_value, first_value, logged, marked, open_scene, shown_value, tab_to, windings,
+}
 
 with test_tabs
 
@@ -27,6 +29,14 @@ test "each arrow key moves a mark 0.05 in its own direction" {
     tab.press(key)
     expect "{tab.value("Re")} {tab.value("Im")}" == place
   }
+}
+
+test "an arrow key does nothing with Alt or Ctrl" {
+  tab = open_tab("/")
+  tab.focus(role(:button, "Pole B"))
+  for key in ["alt+up", "ctrl+up"] { tab.press(key) }
+  expect marked(tab) == "Pole B" and tab.value("Re") == "1" and tab.value("Im") == "1"
+  expect tab.is_disabled("Undo") and checked_value(tab) == first_value
 }
 
 test "the arrow keys still move what's selected after an undo" {

@@ -1,8 +1,11 @@
 import test_tabs { BrowserTab, css, open_tab, role, wait }
 
+import ./grid { Point }
+import ./sight { handles }
+import ./spline { Handle }
 import ./steps {
-  click_at, comparison, drag, drawn_path, first_value, move_to, press_at, shown_value, slide_to,
-  touch_at, windings,
+  checked_value, click_at, comparison, drag, drawn_path, first_value, move_to, open_scene, press_at,
+  shown_value, slide_to, touch_at, windings,
 }
 
 with test_tabs
@@ -29,6 +32,23 @@ test "dragging the background slides the whole path" {
   tab = open_tab("/")
   drag(tab, [(-3, -2), (-1, -3.4)])
   expect windings(tab) == ["0", "0", "+1"] and shown_value(tab) == "= −2π"
+}
+
+test "pulling between two of 40 handles slides the whole path" {
+  var corners = List<Text>()
+  for (right, up) in [(1, 0), (0, 1), (-1, 0), (0, -1)] {
+    for along in -2500..2500 by 500 {
+      corners.push("c.{2500 * right - along * up}.{2500 * up + along * right}")
+    }
+  }
+
+  tab = open_scene("p.0.-2000.0.1", path: corners.join("_"))
+  before = handles(tab)
+  expect before.size == 40 and checked_value(tab) == "= 2πi"
+  drag(tab, [(2.5, 0.25), (3.5, 0.25)])
+  expect handles(tab)
+    == before.map(handle => Handle { ..handle, at: Point { ..handle.at, x: handle.at.x + 1000 } })
+  expect checked_value(tab) == "= 0"
 }
 
 test "a zero that's dropped on a pole cancels it, until it's pulled off again" {

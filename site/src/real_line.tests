@@ -174,3 +174,49 @@ test "every reason that applies is shown" {
     "f doesn’t fall off at infinity.",
   ]
 }
+
+test "two poles on each side give the same line, from whichever two the arc closes around" {
+  tab = open_scene("p.0.0.1000.1_p.1.0.-1000.1_p.2.0.2000.1_p.3.0.-2000.1", is_on_line: true)
+  expect line(tab) == "π/6" and adds(tab) == ["π/3", "0", "−π/6", "0"]
+  tab.click("Close below")
+  expect line(tab) == "π/6" and adds(tab) == ["0", "π/3", "0", "−π/6"]
+}
+
+test "reversing negates a principal value, and moving the arc then changes only the shares" {
+  tab = open_scene("p.0.0.0.1.principal_p.1.0.1000.1", is_on_line: true)
+  tab.click("Reverse")
+  log: List<Text> = ["The line was reversed. Jumped by −2π"]
+  expect windings(tab) == ["on the path", "−1"] and adds(tab) == ["π", "−2π"]
+  expect line(tab) == "−π" and signs(tab) == ["PV", "∫"] and logged(tab) == log
+  tab.click("Close below")
+  expect adds(tab) == ["−π", "0"]
+  expect line(tab) == "−π" and signs(tab) == ["PV", "∫"] and logged(tab) == log
+}
+
+test "the arc and the direction are remembered while the switch is off, but the log isn't" {
+  tab = open_tab("/")
+  tab.type("Experiment", "2. A real integral")
+  flip_switch(tab)
+  tab.click("Close below")
+  tab.click("Reverse")
+  flip_switch(tab)
+  expect checked_value(tab) == "= π"
+  flip_switch(tab)
+  expect tab.attribute("Close below", "aria-pressed") == "true" and windings(tab) == ["0", "+1"]
+  expect line(tab) == "−π" and logged(tab).is_empty()
+}
+
+test "a pole's choice is removed with it, and comes back with an undo but not with a new pole" {
+  tab = open_tab("/")
+  tab.type("Experiment", "4. Retarded and advanced")
+  tab.focus(role(:button, "Pole A"))
+  tab.click("Remove")
+  expect amounts(tab) == ["2πi", "πi", "πi"]
+  expect logged(tab) == ["Pole A was removed. Jumped by 5πi/3"]
+  tab.click("Undo")
+  expect tab.attribute("Pole A: −iε", "aria-pressed") == "true" and line(tab) == "−2πi/3"
+  tab.click("Redo")
+  tab.click("Add a pole")
+  expect tab.texts(css("tbody tr > :first-child"))[0] == "A at −i"
+  expect tab.attribute("Pole A: none", "aria-pressed") == "true" and line(tab) == "(8 − 12i)π/13"
+}
