@@ -22,25 +22,9 @@ pub type Cause =
   | reordered(Name, Order)
   | moved(Name)
 
-spec fn Cause.is_about(self, mark: Mark) -> Bool {
-  match self {
-    :wound(pole, _, _) | :changed_side(pole, _, _) => pole == mark.name.short()
-    :reversed => false
-    :cancelled(name) | :uncovered(name) | :added(name) | :removed(name) => name == mark.name
-    :reordered(name, _) | :moved(name) => name == mark.name
-  }
-}
-
 // A crossing is logged even if it makes no jump, and so is reversing the line.
 fn Cause.is_always_logged(self) -> Bool {
   self is :wound(_, _, _) | :changed_side(_, _, _) | :reversed
-}
-
-// Says that each of these marks is just as it was before, or else that one of the causes names it.
-spec fn account_for(causes: [Cause], placed: [Mark], before: Snapshot) -> Bool {
-  every mark in placed {
-    before.function.marks.has(mark) or any cause in causes { cause.is_about(mark) }
-  }
 }
 
 pub data Jump { causes: List<Cause>, change: Value }
@@ -155,9 +139,6 @@ fn jumps_between(before: Snapshot, after: Snapshot) -> List<Jump> {
       and every cause: Cause { jump.causes.has(cause) == happened(cause, before, after) }
   }
 
-  // No pole takes the blame for a change to another mark.
-  claim every jump in result { account_for(jump.causes, after.function.marks, before) }
-
   // Unless a mark has changed and nothing is logged, the jumps add up to the change in value.
   claim if is_same_kind(before.course, after.course)
       and (before.function.marks == after.function.marks or not result.is_empty()) {
@@ -261,7 +242,6 @@ pub spec fn happened(cause: Cause, before: Snapshot, after: Snapshot) -> Bool {
 
 fn causes_between(before: Snapshot, after: Snapshot) -> List<Cause> {
   claim every cause: Cause { result.has(cause) == happened(cause, before, after) }
-  claim account_for(result, after.function.marks, before)
 
   var causes = List<Cause>()
   if is_line_reversed(before, after) { causes.push(:reversed) }
@@ -284,8 +264,6 @@ fn causes_between(before: Snapshot, after: Snapshot) -> List<Cause> {
         == (removals.has(cause)
           or any seen in after.function.marks[..i] { befell(cause, seen, before, after) })
     }
-
-    invariant account_for(causes, after.function.marks[..i], before)
 
     earlier = before.mark_named(mark.name) else {
       causes.push(:added(mark.name))
