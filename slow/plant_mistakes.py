@@ -40,8 +40,7 @@ MISTAKES = [
 
     # The log.
     ("a jump's size ignores where it began", "jumps",
-     "contribution(pole, after.course.half_turns_per_level() * (to - from))",
-     "contribution(pole, after.course.half_turns_per_level() * to)", "crossings"),
+     "(to.level() - from.level())\n", "to.level()\n", "crossings"),
     ("a new function's jump is backward", "jumps",
      "after.value.minus(before.value)", "before.value.minus(after.value)", "jumps_between"),
     ("a full log drops its newest", "jumps",

@@ -24,8 +24,9 @@ pub fn falloff(marks: [Mark]) -> Int {
 // around each one below. So this is its value, with no mention of an arc.
 pub spec fn line_sum(poles: [Pole], marks: [Mark], along: Line) -> Ratio {
   last = poles.last() else return Ratio.zero()
-  line_sum(poles[..poles.size - 1], marks, along)
-    .plus(share_of(last, along.direction() * along.level(marks, last.at)))
+  others = line_sum(poles[..poles.size - 1], marks, along)
+  side = along.side(marks, last.at) else return others
+  others.plus(share_of(last, along.direction() * side.level))
 }
 
 spec fn winding_on_paper(pole: Pole, marks: [Mark], along: Line) -> Winding {

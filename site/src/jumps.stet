@@ -1,5 +1,5 @@
 // The log of the integral's jumps, and of what caused each one.
-import ./course { Course }
+import ./course { Course, Position }
 import ./grid { Point }
 import ./marks { Mark, Name, Order, net_order, power_at }
 import ./ratio { Ratio }
@@ -10,10 +10,9 @@ part proofs/jumps
 
 pub const most_kept = 100
 
-// A side is given by its level. Only the real line is said to have been reversed.
+// Only the real line is said to have been reversed.
 pub type Cause =
-  | wound(pole: Text, from: Int, to: Int)
-  | changed_side(pole: Text, from: Int, to: Int)
+  | crossed(pole: Text, from: Position, to: Position)
   | reversed
   | cancelled(Name)
   | uncovered(Name)
@@ -23,9 +22,7 @@ pub type Cause =
   | moved(Name)
 
 // A crossing is logged even if it makes no jump, and so is reversing the line.
-fn Cause.is_always_logged(self) -> Bool {
-  self is :wound(_, _, _) | :changed_side(_, _, _) | :reversed
-}
+fn Cause.is_always_logged(self) -> Bool { self is :crossed(_, _, _) | :reversed }
 
 pub data Jump { causes: List<Cause>, change: Value }
 
@@ -42,19 +39,17 @@ pub type Snapshot {
 }
   claim identical(@function, Rational(@function.marks))
   claim @value.ratio().is_same(@course.sum(@function.poles, @function.marks))
+  claim @course.has_position_for_all(@function.poles, @function.marks)
 
 pub fn Snapshot.new(function: Rational, course: Course, value: Value) -> Snapshot {
   proved require identical(function, Rational(function.marks))
   proved require value.ratio().is_same(course.sum(function.poles, function.marks))
+  proved require course.has_position_for_all(function.poles, function.marks)
 
   Snapshot { function, course, value }
 }
 
-fn Snapshot.level(self, at: Point) -> Int { @course.level(@function.marks, at) }
-
-fn Snapshot.crossing(self, pole: Str, from: Int, to: Int) -> Cause {
-  if @course is :line(_) { :changed_side(pole, from, to) } else { :wound(pole, from, to) }
-}
+fn Snapshot.position_at(self, at: Point) -> Position? { @course.position(@function.marks, at) }
 
 fn is_line_reversed(before: Snapshot, after: Snapshot) -> Bool {
   before.course is :line(was) and after.course is :line(now) and was.is_reversed != now.is_reversed
@@ -126,8 +121,7 @@ fn jumps_between(before: Snapshot, after: Snapshot) -> List<Jump> {
   spec is_due = any cause: Cause {
     happened(cause, before, after)
       and cause is not :moved(_)
-      and (cause is :wound(_, _, _) | :changed_side(_, _, _) | :reversed
-        or not difference.top.is_zero())
+      and (cause is :crossed(_, _, _) | :reversed or not difference.top.is_zero())
   }
 
   claim if not is_shared_out {
@@ -153,7 +147,7 @@ fn jumps_between(before: Snapshot, after: Snapshot) -> List<Jump> {
   }
 
   if before.function.marks == after.function.marks and not is_line_reversed(before, after) {
-    found = crossings(after.function.poles, before, after)
+    found = crossings(before, after)
     if is_same_kind(before.course, after.course) {
       proof crossings_explain_the_change(found, before, after)
     }
@@ -174,28 +168,33 @@ fn jumps_between(before: Snapshot, after: Snapshot) -> List<Jump> {
 // Each pole whose winding number or side has changed gets one entry, and no other pole gets any.
 // Its size is πi times the change in half turns times the residue.
 pub spec fn are_crossings(jumps: [Jump], poles: [Pole], before: Snapshot, after: Snapshot) -> Bool {
-  crossed = poles.filter(pole => before.level(pole.at) != after.level(pole.at))
+  crossed = poles.filter(pole => before.position_at(pole.at) != after.position_at(pole.at))
   jumps.size == crossed.size and every i, pole in crossed {
-    (from, to) = (before.level(pole.at), after.level(pole.at))
-    jumps[i].causes is [cause]
-      and cause == after.crossing(pole.name, from, to)
+    before.position_at(pole.at) is some(from)
+      and after.position_at(pole.at) is some(to)
+      and jumps[i].causes is [cause]
+      and cause == :crossed(pole.name, from, to)
       and jumps[i].change.ratio()
-        == share_of(pole, after.course.half_turns_per_level() * (to - from))
+        == share_of(pole, after.course.half_turns_per_level() * (to.level() - from.level()))
   }
 }
 
 // The jumps when just the path has moved, however far it has gone in one step.
-fn crossings(poles: [Pole], before: Snapshot, after: Snapshot) -> List<Jump> {
-  claim are_crossings(result, poles, before, after)
+fn crossings(before: Snapshot, after: Snapshot) -> List<Jump> {
+  proved require before.function.marks == after.function.marks
+
+  claim are_crossings(result, after.function.poles, before, after)
 
   var found = List<Jump>()
-  for pole in poles {
-    (from, to) = (before.level(pole.at), after.level(pole.at))
-    if from == to { continue }
-    found.push(Jump {
-      causes: [after.crossing(pole.name, from, to)],
-      change: contribution(pole, after.course.half_turns_per_level() * (to - from)),
-    })
+  for pole in after.function.poles {
+    if (before.position_at(pole.at), after.position_at(pole.at)) is (some(from), some(to))
+        and from != to {
+      half_turns = after.course.half_turns_per_level() * (to.level() - from.level())
+      found.push(Jump {
+        causes: [:crossed(pole.name, from, to)],
+        change: contribution(pole, half_turns),
+      })
+    }
   }
 
   found
@@ -211,12 +210,11 @@ spec fn befell(cause: Cause, mark: Mark, before: Snapshot, after: Snapshot) -> B
   earlier = before.mark_named(mark.name) else return cause == :added(mark.name)
   (blew_up, blows_up) = (before.blows_up(earlier), after.blows_up(mark))
   match cause {
-    :wound(pole, from, to) | :changed_side(pole, from, to) => pole == mark.name.short()
-      and (cause is :changed_side(_, _, _)) == (after.course is :line(_))
+    :crossed(pole, from, to) => pole == mark.name.short()
       and blew_up
       and blows_up
-      and from == before.level(earlier.at)
-      and to == after.level(mark.at)
+      and before.position_at(earlier.at) == from
+      and after.position_at(mark.at) == to
       and from != to
     :cancelled(name) => name == mark.name and blew_up and not blows_up
     :uncovered(name) => name == mark.name and blows_up and not blew_up
@@ -224,7 +222,7 @@ spec fn befell(cause: Cause, mark: Mark, before: Snapshot, after: Snapshot) -> B
     :moved(name) => name == mark.name
       and mark.at != earlier.at
       and blew_up == blows_up
-      and (not blows_up or before.level(earlier.at) == after.level(mark.at))
+      and (not blows_up or before.position_at(earlier.at) == after.position_at(mark.at))
     :added(_) | :removed(_) | :reversed => false
   }
 }
@@ -271,9 +269,8 @@ fn causes_between(before: Snapshot, after: Snapshot) -> List<Cause> {
     }
 
     if earlier.order != mark.order { causes.push(:reordered(mark.name, mark.order)) }
-    match (before.level_of(earlier), after.level_of(mark)) {
-      (some(from), some(to)) if from != to =>
-        causes.push(after.crossing(mark.name.short(), from, to))
+    match (before.position_if_blowing_up(earlier), after.position_if_blowing_up(mark)) {
+      (some(from), some(to)) if from != to => causes.push(:crossed(mark.name.short(), from, to))
       (some(_), none) => causes.push(:cancelled(mark.name))
       (none, some(_)) => causes.push(:uncovered(mark.name))
       else => if earlier.at != mark.at { causes.push(:moved(mark.name)) }
@@ -294,9 +291,10 @@ fn Snapshot.mark_named(self, name: Name) -> Mark? {
 }
 
 // This is none for a zero, and for a pole that's been cancelled.
-fn Snapshot.level_of(self, mark: Mark) -> Int? {
-  claim if @blows_up(mark) { result == @level(mark.at) } else { result is none }
+fn Snapshot.position_if_blowing_up(self, mark: Mark) -> Position? {
+  claim (result is not none) == @blows_up(mark)
+  claim if @blows_up(mark) { result == @position_at(mark.at) }
 
   if mark.name.kind == :zero or power_at(@function.marks, mark.at) >= 0 { return none }
-  @level(mark.at)
+  @position_at(mark.at)
 }

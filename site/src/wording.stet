@@ -2,6 +2,7 @@
 import ./circling { Obstacle }
 import ./complex { Complex }
 import ./contour { most_handles }
+import ./course { Position }
 import ./jumps { Cause, Jump }
 import ./marks { Name }
 import ./notation
@@ -51,9 +52,10 @@ pub fn causes(jump: Jump) -> Text { jump.causes.map(cause).join(" ") }
 
 fn cause(what: Cause) -> Text {
   match what {
-    :wound(pole, from, to) =>
-      "Pole {pole}: winding {notation.signed(from)} → {notation.signed(to)}."
-    :changed_side(pole, from, to) => "Pole {pole}: {side(from)} → {side(to)}."
+    :crossed(pole, from, to) => {
+      noun = if from is :winding(_) { "winding " } else { "" }
+      "Pole {pole}: {noun}{position(from)} → {position(to)}."
+    }
     :reversed => "The line was reversed."
     :cancelled(name) => "{subject(name)} was cancelled."
     :uncovered(name) => "{subject(name)} is no longer cancelled."
@@ -64,8 +66,13 @@ fn cause(what: Cause) -> Text {
   }
 }
 
-fn side(level: Int) -> Str {
-  if level > 0 { "above" } else if level < 0 { "below" } else { "on the path" }
+fn position(of_pole: Position) -> Text {
+  match of_pole {
+    :winding(count) => notation.signed(count)
+    :side(:above) => "above"
+    :side(:on_path) => "on the path"
+    :side(:below) => "below"
+  }
 }
 
 pub fn subject(name: Name) -> Text {

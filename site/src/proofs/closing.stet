@@ -76,9 +76,9 @@ proof fn the_loop_is_the_line_and_half_a_turn(
 
   claim is_made_of(total_of(terms), line_sum(poles, marks, along), turn, total_of(circled))
 
-  if poles.last() is some(pole) {
+  if poles.last() is some(pole) and along.side(marks, pole.at) is some(side) {
     last = poles.size - 1
-    count = along.direction() * along.level(marks, pole.at)
+    count = along.direction() * side.level
     the_loop_is_the_line_and_half_a_turn(
       terms[..last],
       circled[..last],

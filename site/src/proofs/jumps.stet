@@ -24,14 +24,17 @@ proof fn the_last_pole_has_the_last_jump(
   jumps: [Jump],
   others: [Pole],
   last: Pole,
+  from: Position,
+  to: Position,
   before: Snapshot,
   after: Snapshot,
 ) {
-  spec gained = after.level(last.at) - before.level(last.at)
+  spec gained = to.level() - from.level()
 
   require are_crossings(jumps, others + [last], before, after)
+  require before.position_at(last.at) == from and after.position_at(last.at) == to
 
-  claim if gained == 0 {
+  claim if from == to {
     are_crossings(jumps, others, before, after)
   } else {
     not jumps.is_empty()
@@ -43,23 +46,25 @@ proof fn the_last_pole_has_the_last_jump(
 
 proof fn crossings_add_up(jumps: [Jump], poles: [Pole], before: Snapshot, after: Snapshot) {
   require before.course.half_turns_per_level() == after.course.half_turns_per_level()
+  require before.course.has_position_for_all(poles, before.function.marks)
   require are_crossings(jumps, poles, before, after)
   claim total_change(jumps).is_same(after.sum(poles).minus(before.sum(poles)))
   decreases poles.size
 
-  if poles.last() is some(last) {
+  if poles.last() is some(last)
+      and before.position_at(last.at) is some(from)
+      and after.position_at(last.at) is some(to) {
     others = poles[..poles.size - 1]
-    (from, to) = (before.level(last.at), after.level(last.at))
     earlier = if from == to { jumps } else { jumps[..jumps.size - 1] }
-    the_last_pole_has_the_last_jump(jumps, others, last, before, after)
+    the_last_pole_has_the_last_jump(jumps, others, last, from, to, before, after)
     crossings_add_up(earlier, others, before, after)
     one_more_pole(
       total_change(earlier),
       before.sum(others),
       after.sum(others),
       last,
-      after.course.half_turns_per_level() * from,
-      after.course.half_turns_per_level() * to,
+      after.course.half_turns_per_level() * from.level(),
+      after.course.half_turns_per_level() * to.level(),
     )
   }
 }
