@@ -42,7 +42,7 @@ MISTAKES = [
     ("a jump's size ignores where it began", "jumps",
      "(to.level() - from.level())\n", "to.level()\n", "crossings"),
     ("a new function's jump is backward", "jumps",
-     "after.value.minus(before.value)", "before.value.minus(after.value)", "jumps_between"),
+     "after.value.minus(before.value)", "before.value.minus(after.value)", "one_entry_or_none"),
     ("a full log drops its newest", "jumps",
      "@jumps.remove_range(0, max(@jumps.size - most_kept, 0))",
      "@jumps.truncate(min(@jumps.size, most_kept))", "JumpLog.record"),

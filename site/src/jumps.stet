@@ -109,60 +109,31 @@ pub fn JumpLog.clear(edit self) {
 }
 
 fn jumps_between(before: Snapshot, after: Snapshot) -> List<Jump> {
-  spec is_shared_out =
-    before.function.marks == after.function.marks and not is_line_reversed(before, after)
-  spec difference = after.value.ratio().minus(before.value.ratio())
-  claim if is_shared_out { are_crossings(result, after.function.poles, before, after) }
-
-  // A new function gets one entry if a pole has crossed the path, or if something else has happened
-  // and the value has changed. That entry has every cause, and the whole change. Sliding a mark
-  // about changes the value smoothly, so by itself that gets no entry. Reversing the line always
-  // gets one.
-  spec is_due = any cause: Cause {
-    happened(cause, before, after)
-      and cause is not :moved(_)
-      and (cause is :crossed(_, _, _) | :reversed or not difference.top.is_zero())
-  }
-
-  claim if not is_shared_out {
-    result.size == if is_due { 1 } else { 0 }
-  }
-
-  claim if not is_shared_out and result is [jump] {
-    jump.change.ratio().is_same(difference)
-      and every cause: Cause { jump.causes.has(cause) == happened(cause, before, after) }
+  spec has_same_marks = before.function.marks == after.function.marks
+  claim if has_same_marks and not is_line_reversed(before, after) {
+    are_crossings(result, after.function.poles, before, after)
+  } else {
+    are_one_entry_or_none(result, before, after)
   }
 
   // Unless a mark has changed and nothing is logged, the jumps add up to the change in value.
-  claim if is_same_kind(before.course, after.course)
-      and (before.function.marks == after.function.marks or not result.is_empty()) {
-    total_change(result).is_same(difference)
+  claim if is_same_kind(before.course, after.course) and (has_same_marks or not result.is_empty()) {
+    total_change(result).is_same(after.value.ratio().minus(before.value.ratio()))
   }
 
   // Moving the arc to the other side logs nothing.
-  claim if before.function.marks == after.function.marks
+  claim if has_same_marks
       and before.course is :line(was)
       and after.course == :line(was.with_other_arc()) {
     result.is_empty()
   }
 
-  if before.function.marks == after.function.marks and not is_line_reversed(before, after) {
-    found = crossings(before, after)
-    if is_same_kind(before.course, after.course) {
-      proof crossings_explain_the_change(found, before, after)
-    }
-
-    return found
+  // A new function has new residues at every pole, so its jump can't be shared out among them.
+  if before.function.marks != after.function.marks or is_line_reversed(before, after) {
+    return one_entry_or_none(before, after)
   }
 
-  // A new function has new residues at every pole, so its jump can't be shared out among them.
-  causes = causes_between(before, after)
-  leading = causes.first_where(cause => cause is not :moved(_)) else return []
-  change = after.value.minus(before.value)
-  proof ratio.only_zero_is_the_same_as_zero(change.ratio(), difference)
-  prove happened(leading, before, after)
-  if change.times_pi.is_zero() and not causes.any(cause => cause.is_always_logged()) { return [] }
-  [Jump { causes, change }]
+  crossings(before, after)
 }
 
 // Each pole whose winding number or side has changed gets one entry, and no other pole gets any.
@@ -182,8 +153,12 @@ pub spec fn are_crossings(jumps: [Jump], poles: [Pole], before: Snapshot, after:
 // The jumps when just the path has moved, however far it has gone in one step.
 fn crossings(before: Snapshot, after: Snapshot) -> List<Jump> {
   proved require before.function.marks == after.function.marks
+    and not is_line_reversed(before, after)
 
   claim are_crossings(result, after.function.poles, before, after)
+  claim if is_same_kind(before.course, after.course) {
+    total_change(result).is_same(after.value.ratio().minus(before.value.ratio()))
+  }
 
   var found = List<Jump>()
   for pole in after.function.poles {
@@ -197,7 +172,45 @@ fn crossings(before: Snapshot, after: Snapshot) -> List<Jump> {
     }
   }
 
+  if is_same_kind(before.course, after.course) {
+    proof crossings_explain_the_change(found, before, after)
+  }
+
   found
+}
+
+// A new function gets one entry if a pole has crossed the path, or if something else has happened
+// and the value has changed. That entry has every cause, and the whole change. Sliding a mark about
+// changes the value smoothly, so by itself that gets no entry. Reversing the line always gets one.
+spec fn are_one_entry_or_none(jumps: [Jump], before: Snapshot, after: Snapshot) -> Bool {
+  difference = after.value.ratio().minus(before.value.ratio())
+  is_due = any cause: Cause {
+    happened(cause, before, after)
+      and cause is not :moved(_)
+      and (cause is :crossed(_, _, _) | :reversed or not difference.top.is_zero())
+  }
+
+  if not is_due { return jumps.is_empty() }
+  jumps is [jump]
+    and jump.change.ratio().is_same(difference)
+    and every cause: Cause { jump.causes.has(cause) == happened(cause, before, after) }
+}
+
+// The jump when the function has changed, or the line has been reversed.
+fn one_entry_or_none(before: Snapshot, after: Snapshot) -> List<Jump> {
+  spec difference = after.value.ratio().minus(before.value.ratio())
+  claim are_one_entry_or_none(result, before, after)
+  claim if is_line_reversed(before, after) or not result.is_empty() {
+    total_change(result).is_same(difference)
+  }
+
+  causes = causes_between(before, after)
+  leading = causes.first_where(cause => cause is not :moved(_)) else return []
+  change = after.value.minus(before.value)
+  proof ratio.only_zero_is_the_same_as_zero(change.ratio(), difference)
+  prove happened(leading, before, after)
+  if change.times_pi.is_zero() and not causes.any(cause => cause.is_always_logged()) { return [] }
+  [Jump { causes, change }]
 }
 
 // A pole that's been placed blows up unless the zeros there cancel it.
