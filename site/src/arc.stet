@@ -2,7 +2,7 @@
 import math { pi }
 
 import ./complex { Complex }
-import ./detours { Obstacle }
+import ./detours { SidedPole }
 import ./drawing { Arrow }
 import ./grid { Point, steps_per_unit }
 import ./line { Line }
@@ -17,7 +17,7 @@ const edges_in_arc = 96
 // The line runs left to right, and the arc comes back.
 pub data Figure { line: List<Point>, arc: List<Point>, arrows: List<Arrow> }
 
-pub fn Figure.new(poles: [Obstacle], along: Line) -> Figure {
+pub fn Figure.new(poles: [SidedPole], along: Line) -> Figure {
   power = roundness(poles.filter(pole => pole.at.y * along.arc.turn > 0))
   arc = List.filled_by(edges_in_arc + 1, i => {
     angle = pi * F64(i) / F64(edges_in_arc)
@@ -50,7 +50,7 @@ fn nearest(steps: Complex) -> Point { (steps / F64(steps_per_unit)).nearest_poin
 
 // The arc stands for one at infinity, so it has to be seen to hold every pole on its side. It's an
 // ellipse at 1, and swells into the picture's corners as this falls.
-fn roundness(poles: [Obstacle]) -> F64 {
+fn roundness(poles: [SidedPole]) -> F64 {
   var power = 1.0
   while poles.any(pole => reach(pole.at, power) > 0.9) { power *= 0.98 }
   power

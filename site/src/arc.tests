@@ -11,7 +11,7 @@ test "the figure that's drawn winds around each pole as the table says, even in 
   ])
   (one, other) = each((Choice.plus, Choice.minus), (Choice.minus, Choice.plus))
   along = Line { ..line_with([one, other, one, one, one, one, other]), arc: Arc.all[each(0, 1)] }
-  figure = Figure(detours.obstacles(function, along), along)
+  figure = Figure(detours.sided_poles(function, along), along)
   for term in read_line(function, along).terms {
     expect term.winding == :whole(winding_number(figure.line + figure.arc, term.pole.at))
   }
@@ -20,7 +20,7 @@ test "the figure that's drawn winds around each pole as the table says, even in 
 }
 
 test "arrowheads follow the line and come back along the arc, in the picture's clockwise degrees" {
-  poles = [Obstacle { at: point(0.5, 0), level: 1 }]
+  poles = [SidedPole { at: point(0.5, 0), side: :above }]
   expect Figure(poles, Line {}).arrows.map(arrow => arrow.degrees) == [0.0, 0.0, 0.0, -143.0, 143.0]
   expect Figure(poles, Line { arc: :below, is_reversed: true }).arrows.map(arrow => arrow.degrees)
     == [180.0, 180.0, 180.0, -37.0, 37.0]

@@ -1,6 +1,6 @@
 // The integral along the real line, which is found by closing it with an arc and then taking the
 // arc away.
-import ./detours { obstacles }
+import ./detours { sided_poles }
 import ./exact { Fraction, Gaussian }
 import ./line { Line }
 import ./marks { Mark }
@@ -115,7 +115,7 @@ pub fn read_line(function: Rational, along: Line) -> Reading {
       and by_residues.ratio().is_same(closing.whole_loop.ratio().minus(closing.arc.ratio()))
       and identical(
         by_sampling,
-        integrate_line(function.factors, obstacles(function, along), along.direction()),
+        integrate_line(function.factors, sided_poles(function, along), along.direction()),
       )
   }
 
@@ -150,7 +150,7 @@ pub fn read_line(function: Rational, along: Line) -> Reading {
     residues,
   )
 
-  by_sampling = integrate_line(function.factors, obstacles(function, along), along.direction())
+  by_sampling = integrate_line(function.factors, sided_poles(function, along), along.direction())
   Reading { terms, outcome: :found(by_residues, by_sampling), closing }
 }
 

@@ -3,49 +3,52 @@ import math { pi }
 
 import ./complex { Complex }
 import ./grid { Point }
-import ./line { Line }
+import ./line { Line, Side }
 import ./rational { Rational }
 
 const edges_in_half_circle = 12
 
-// A pole, which is to be above the path if its level is 1, and below it if that's -1. The path runs
-// straight through one whose level is 0.
-pub data Obstacle { at: Point, level: Int }
+// A pole, and the side of the path that it's to be left on. It has none if it's too close or
+// pinches the path. There's then no value, but the line is still drawn.
+pub data SidedPole { at: Point, side: Side? }
 
-data Detour { middle: F64, radius: F64, level: Int }
+// It leaves its pole on this side, and so bulges toward the other.
+data Detour { middle: F64, radius: F64, side: Side }
 
-pub fn obstacles(function: Rational, along: Line) -> List<Obstacle> {
-  function.poles.map(pole => Obstacle { at: pole.at, level: along.level(function.marks, pole.at) })
+pub fn sided_poles(function: Rational, along: Line) -> List<SidedPole> {
+  function.poles.map(pole => SidedPole { at: pole.at, side: along.side(function.marks, pole.at) })
 }
 
 // The corners of the path from `-end` to `end`. Those and `widest` are all in grid steps.
-pub fn corners(poles: [Obstacle], widest: F64, end: F64) -> List<Complex> {
+pub fn corners(poles: [SidedPole], widest: F64, end: F64) -> List<Complex> {
   var detours = List<Detour>(), places: List<F64> = [-end, end]
   for pole in poles {
-    if pole.at.y != 0 or pole.level == 0 { continue }
+    side = pole.side else continue
+    if pole.at.y != 0 or side == :on_path { continue }
     middle = F64(pole.at.x)
     radius = min(min(widest, end - middle.abs()), room_around(pole, poles) else widest)
-    detours.push(Detour { middle, radius, level: pole.level })
+    detours.push(Detour { middle, radius, side })
     for step in 0..=edges_in_half_circle {
       places.push(middle + radius * (pi * F64(step) / F64(edges_in_half_circle)).cos())
     }
   }
 
   // Detours that overlap go the same way, and merge into one.
-  places.sorted().map(x => Complex { re: x, im: bulge(detours, x, -1) - bulge(detours, x, 1) })
+  places.sorted()
+    .map(x => Complex { re: x, im: bulge(detours, x, :below) - bulge(detours, x, :above) })
 }
 
 // A detour goes at most halfway to a pole that's on another side, so it passes over none.
-fn room_around(pole: Obstacle, poles: [Obstacle]) -> F64? {
-  others = poles.filter(other => other.level != pole.level)
+fn room_around(pole: SidedPole, poles: [SidedPole]) -> F64? {
+  others = poles.filter(other => other.side != pole.side)
   F64(try others.map(other => other.at.squared_distance(pole.at)).min()).sqrt() / 2.0
 }
 
-// How far from the axis the poles of one level push the path.
-fn bulge(detours: [Detour], x: F64, level: Int) -> F64 {
+// How far from the axis the poles of one side push the path.
+fn bulge(detours: [Detour], x: F64, side: Side) -> F64 {
   var squared = 0.0
   for detour in detours {
-    if detour.level != level { continue }
+    if detour.side != side { continue }
     squared = max(squared, detour.radius.powi(2) - (x - detour.middle).powi(2))
   }
 

@@ -17,6 +17,7 @@ pub table Choice | label: Str {
   principal      | "principal value"
 }
 
+// Where a pole is. Its level is how many half turns the line makes around it, from left to right.
 pub table Side | level: Int {
   above        | 1
   on_path      | 0
@@ -87,9 +88,4 @@ pub fn Line.standing(self, marks: [Mark], at: Point) -> Standing {
 // This is none for poles that are too close, or that pinch the path.
 pub fn Line.side(self, marks: [Mark], at: Point) -> Side? {
   if @standing(marks, at) is :counted(side) { side } else { none }
-}
-
-// This is 1 above the line and -1 below it. It's 0 on the line, and where there's no saying.
-pub fn Line.level(self, marks: [Mark], at: Point) -> Int {
-  if @standing(marks, at) is :counted(side) { side.level } else { 0 }
 }

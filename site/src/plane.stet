@@ -108,7 +108,7 @@ view Curve() {
 
 view RealLine() {
   live along = bench.scene.line
-  live figure = Figure(detours.obstacles(bench.function, @along), @along)
+  live figure = Figure(detours.sided_poles(bench.function, @along), @along)
   live far = @along.arc.turn * -2 * height.to_int_clamped()
 
   // The arc is really at infinity, so all of its half of the plane is inside.

@@ -1,8 +1,9 @@
 // Integrates along a path by sampling the function. It knows nothing of residues or winding
 // numbers, which is what makes it a check on them.
 import ./complex { Complex }
-import ./detours { Obstacle }
+import ./detours { SidedPole }
 import ./grid { Point, steps_per_unit }
+import ./line { Side }
 import ./marks { Factors }
 
 // The five-point Gauss-Legendre rule on the interval from -1 to 1, as places and weights.
@@ -14,7 +15,7 @@ const rule: List<(F64, F64)> = [
   (0.906179845938664, 0.23692688505618908),
 ]
 
-// A piece is halved until that changes it by less than this share of its size.
+// An edge is halved until that changes its sum by less than this share of its size.
 const tolerance = 1e-13
 const most_halvings = 8
 
@@ -43,8 +44,9 @@ pub data Integral {
   trail: List<Complex>,
 }
 
-data Piece { value: Complex = Complex {}, size: F64 = 0.0 }
-Piece is vector
+// An Integral's value and size, over some part of the path.
+data PartialSum { value: Complex = Complex {}, size: F64 = 0.0 }
+PartialSum is vector
 
 pub fn value_at(factors: Factors, z: Complex) -> Complex {
   var above = Complex { re: 1.0 }, below = Complex { re: 1.0 }
@@ -60,7 +62,7 @@ pub fn value_at(factors: Factors, z: Complex) -> Complex {
 
 // The path has to keep clear of the poles.
 pub fn integrate(factors: Factors, path: [Point]) -> Integral {
-  var total = Piece {}
+  var total = PartialSum {}
   var trail: List<Complex> = [total.value]
   for i, start in path {
     (from, to) = (Complex.at(start), Complex.at(path[(i + 1) % path.size]))
@@ -71,12 +73,13 @@ pub fn integrate(factors: Factors, path: [Point]) -> Integral {
   Integral { value: total.value, size: total.size, trail }
 }
 
-// Integrates along the whole real line, with symmetric limits. The function has to fall off, and a
-// pole on the path has to be simple. `direction` is 1 for left to right, and otherwise -1.
-pub fn integrate_line(factors: Factors, poles: [Obstacle], direction: Int) -> Integral {
+// Integrates along the whole real line, with symmetric limits. The function has to fall off, every
+// pole needs a side, and one on the path has to be simple. `direction` is 1 for left to right, and
+// otherwise -1.
+pub fn integrate_line(factors: Factors, poles: [SidedPole], direction: Int) -> Integral {
   // A principal value is the mean of the detours to either side.
-  middle = if poles.any(pole => pole.level == 0) {
-    (near_part(factors, pushed(poles, 1)) + near_part(factors, pushed(poles, -1))) / 2.0
+  middle = if poles.any(pole => pole.side == :on_path) {
+    (near_part(factors, pushed(poles, :above)) + near_part(factors, pushed(poles, :below))) / 2.0
   } else {
     near_part(factors, poles)
   }
@@ -85,20 +88,20 @@ pub fn integrate_line(factors: Factors, poles: [Obstacle], direction: Int) -> In
   Integral { value: total.value * F64(direction), size: total.size, trail: [] }
 }
 
-fn pushed(poles: [Obstacle], level: Int) -> List<Obstacle> {
-  poles.map(pole => if pole.level == 0 { Obstacle { ..pole, level } } else { pole })
+fn pushed(poles: [SidedPole], side: Side) -> List<SidedPole> {
+  poles.map(pole => if pole.side == :on_path { SidedPole { ..pole, side } } else { pole })
 }
 
-fn near_part(factors: Factors, poles: [Obstacle]) -> Piece {
+fn near_part(factors: Factors, poles: [SidedPole]) -> PartialSum {
   corners = detours.corners(poles, widest_detour, far)
-  var total = Piece {}
+  var total = PartialSum {}
   for i in 1..corners.size { total += graded(factors, poles, corners[i - 1], corners[i]) }
   total
 }
 
 // Cuts an edge, which is in grid steps, until each part is short beside its distance from the
 // poles.
-fn graded(factors: Factors, poles: [Obstacle], from: Complex, to: Complex) -> Piece {
+fn graded(factors: Factors, poles: [SidedPole], from: Complex, to: Complex) -> PartialSum {
   middle = (from + to) / 2.0
   nearest = poles.min_by(pole => (in_steps(pole.at) - middle).abs()) else panic("f falls off")
   origin = in_steps(nearest.at)
@@ -120,16 +123,16 @@ fn in_steps(point: Point) -> Complex { Complex { re: F64(point.x), im: F64(point
 
 // Integrates f(x) + f(-x) from `far` to infinity. With x = far / t, that's smooth for t from 0
 // to 1.
-fn tails(factors: Factors) -> Piece {
+fn tails(factors: Factors) -> PartialSum {
   half = 0.5 / F64(tail_panels)
-  var total = Piece {}
+  var total = PartialSum {}
   for panel in 0..tail_panels {
     for (place, weight) in rule {
       t = (F64(2 * panel + 1) + place) * half
       x = far / F64(steps_per_unit) / t
       for re in [x, -x] {
         value = value_at(factors, Complex { re }) * (x / t * half * weight)
-        total += Piece { value, size: value.abs() }
+        total += PartialSum { value, size: value.abs() }
       }
     }
   }
@@ -149,7 +152,13 @@ pub fn Integral.without_noise(self) -> Complex {
   }
 }
 
-fn refined(factors: Factors, from: Complex, to: Complex, rough: Piece, halvings: Int) -> Piece {
+fn refined(
+  factors: Factors,
+  from: Complex,
+  to: Complex,
+  rough: PartialSum,
+  halvings: Int,
+) -> PartialSum {
   middle = (from + to) / 2.0
   (first, second) = (sampled(factors, from, middle), sampled(factors, middle, to))
   both = first + second
@@ -158,13 +167,13 @@ fn refined(factors: Factors, from: Complex, to: Complex, rough: Piece, halvings:
     + refined(factors, middle, to, second, halvings - 1)
 }
 
-fn sampled(factors: Factors, from: Complex, to: Complex) -> Piece {
+fn sampled(factors: Factors, from: Complex, to: Complex) -> PartialSum {
   (middle, half) = ((from + to) / 2.0, (to - from) / 2.0)
-  var piece = Piece {}
+  var total = PartialSum {}
   for (place, weight) in rule {
     value = value_at(factors, middle + half * place) * half * weight
-    piece += Piece { value, size: value.abs() }
+    total += PartialSum { value, size: value.abs() }
   }
 
-  piece
+  total
 }

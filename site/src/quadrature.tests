@@ -36,25 +36,25 @@ test "however large the integral's size, a part that's over 10⁻⁹ is kept" {
   expect large.without_noise() == Complex { im: -1.01e-9 }
 }
 
-fn on_line(poles: [(Mark, Int)], direction: Int = 1) -> Complex {
-  obstacles = poles.map(((mark, level)) => Obstacle { at: mark.at, level })
-  integrate_line(factors(poles.map(((mark, _)) => mark)), obstacles, direction).value
+fn on_line(poles: [(Mark, Side)], direction: Int = 1) -> Complex {
+  sided = poles.map(((mark, side)) => SidedPole { at: mark.at, side })
+  integrate_line(factors(poles.map(((mark, _)) => mark)), sided, direction).value
 }
 
 // Past ±16 there's still 0.125 of this to come.
 test "1 / (x² + 1) is followed all the way to infinity, in either direction" {
-  pair = [(pole(0, 0, 1), 1), (pole(1, 0, -1), -1)]
+  pair = [(pole(0, 0, 1), Side.above), (pole(1, 0, -1), Side.below)]
   expect is_about(on_line(pair), pi, 0) and is_about(on_line(pair, direction: -1), -pi, 0)
 }
 
 test "1 / (x - a) gives half a turn with symmetric limits, or nothing as a principal value" {
-  expect is_about(on_line([(pole(0, 3.9, 2.9), 1)]), 0, pi)
-  level = each(1, 0, -1)
-  expect is_about(on_line([(pole(0, -3.9, 0), level)]), 0, pi * F64(level))
+  expect is_about(on_line([(pole(0, 3.9, 2.9), :above)]), 0, pi)
+  (side, half_turns) = each((Side.above, 1.0), (Side.on_path, 0.0), (Side.below, -1.0))
+  expect is_about(on_line([(pole(0, -3.9, 0), side)]), 0, pi * half_turns)
 }
 
 test "the line threads between poles that are one step apart, and goes wide of a tall stack" {
-  expect is_about(on_line([(pole(0, 3.9, 0), 1), (pole(1, 3.899, 0), -1)]), 0, 2000.0 * pi)
-  crowd = List.filled_by(8, i => (pole(i, F64(i) * 0.001, 0, order: 3), -1))
+  expect is_about(on_line([(pole(0, 3.9, 0), :above), (pole(1, 3.899, 0), :below)]), 0, 2000.0 * pi)
+  crowd = List.filled_by(8, i => (pole(i, F64(i) * 0.001, 0, order: 3), Side.below))
   expect is_about(on_line(crowd), 0, 0)
 }
