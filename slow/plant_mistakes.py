@@ -49,8 +49,8 @@ MISTAKES = [
 
     # The real line.
     ("the arc adds the same below as above", "closing",
-     "half_turns(turn * residues)", "half_turns(along.direction() * residues)", "closing.tests",
-     "read_line"),
+     "pi_i_times(turn * residue_total)", "pi_i_times(along.direction() * residue_total)",
+     "closing.tests", "closing_for"),
     ("a pole with no choice can pinch the path", "line",
      "chosen.has(:unset)", "chosen.all(choice => choice == :unset)", "line.tests", "Line.standing"),
     ("the sampling stops short of infinity", "quadrature",

@@ -95,7 +95,7 @@ pub fn read_line(function: Rational, along: Line) -> Reading {
     == (falloff(placed) <= 0 or any pole in poles { is_in_the_way(pole, placed, along) })
   claim (result.closing is none) == (result.value() is none)
   claim if result.outcome is :withheld(why) {
-    why != Reasons { too_close: [] }
+    why != Reasons {}
       and why.fails_to_fall_off == (falloff(placed) <= 0)
       and why.too_close == poles
         .filter(pole => along.standing(placed, pole.at) == :too_close)
@@ -123,39 +123,71 @@ pub fn read_line(function: Rational, along: Line) -> Reading {
 
   terms = function.poles.map(pole => term_for(pole, function.marks, along))
   why = reasons_against(function, along)
-  if why != Reasons { too_close: [] } { return Reading { terms, outcome: :withheld(why) } }
+  if not why.is_empty() { return Reading { terms, outcome: :withheld(why) } }
 
-  // Either arc gives the same line only because of this theorem, which is checked but not proved.
-  residues = if falloff(function.marks) == 1 { 1 } else { 0 }
-  circled = function.poles.map(pole => Term { pole, winding: :whole(1) })
-  around_all = sum_of(circled)
-  excess = around_all.minus(half_turns(2 * residues))
-  if not excess.times_pi.is_zero() {
-    panic("the residues add up to 1 if d is 1, and to 0 if it's more")
-  }
-
-  turn = along.direction() * along.arc.turn
-  closing = Closing { whole_loop: sum_of(terms), arc: half_turns(turn * residues) }
+  closing = closing_for(function, terms, along)
   by_residues = closing.whole_loop.minus(closing.arc)
-  proof no_difference_means_the_same(around_all.ratio(), times_i(2 * residues), excess.ratio())
-  proof sameness_carries_over(total_of(circled), around_all.ratio(), times_i(2 * residues))
-  proof the_loop_is_the_line_and_half_a_turn(terms, circled, poles, placed, along)
-  proof the_loop_minus_the_arc_is_the_line(
+  proof sameness_carries_over(
     by_residues.ratio(),
-    closing.whole_loop.ratio(),
-    total_of(terms),
+    closing.whole_loop.ratio().minus(closing.arc.ratio()),
     line_sum(poles, placed, along),
-    turn,
-    total_of(circled),
-    residues,
   )
 
   by_sampling = integrate_line(function.factors, sided_poles(function, along), along.direction())
   Reading { terms, outcome: :found(by_residues, by_sampling), closing }
 }
 
-// This is πi times the count.
-fn half_turns(count: Int) -> Value {
+fn closing_for(function: Rational, terms: [Term], along: Line) -> Closing {
+  spec poles = function.poles
+  spec placed = function.marks
+
+  proved require are_terms(terms, poles, placed, along)
+  proved require every pole in poles { not is_in_the_way(pole, placed, along) }
+
+  claim result.whole_loop.ratio().is_same(total_of(terms))
+  claim result.arc.ratio() == arc_on_paper(placed, along)
+  claim result.whole_loop.ratio().minus(result.arc.ratio()).is_same(line_sum(poles, placed, along))
+
+  // The arc makes half a turn around every pole, in this direction.
+  turn = along.direction() * along.arc.turn
+  residue_total = checked_residue_total(function)
+  closing = Closing { whole_loop: sum_of(terms), arc: pi_i_times(turn * residue_total) }
+  proof the_loop_is_the_line_and_half_a_turn(terms, once_around(poles), poles, placed, along)
+  proof the_loop_minus_the_arc_is_the_line(
+    closing.whole_loop.ratio(),
+    total_of(terms),
+    line_sum(poles, placed, along),
+    turn,
+    total_of(once_around(poles)),
+    residue_total,
+  )
+
+  closing
+}
+
+// The residues of all the poles add up to 1 if d is 1, and to 0 if it's more. Either arc gives the
+// same line only because of this theorem, which is checked here but not proved.
+fn checked_residue_total(function: Rational) -> Int {
+  claim result == if falloff(function.marks) == 1 { 1 } else { 0 }
+  claim total_of(once_around(function.poles)).is_same(times_i(2 * result))
+
+  total = if falloff(function.marks) == 1 { 1 } else { 0 }
+  circled = once_around(function.poles)
+  around_all = sum_of(circled)
+  excess = around_all.minus(pi_i_times(2 * total))
+  if not excess.times_pi.is_zero() {
+    panic("the residues add up to 1 if d is 1, and to 0 if it's more")
+  }
+
+  proof no_difference_means_the_same(around_all.ratio(), times_i(2 * total), excess.ratio())
+  proof sameness_carries_over(total_of(circled), around_all.ratio(), times_i(2 * total))
+  total
+}
+
+// The terms of a path that goes once around all these poles.
+fn once_around(poles: [Pole]) -> List<Term> { poles.map(pole => Term { pole, winding: :whole(1) }) }
+
+fn pi_i_times(count: Int) -> Value {
   Value { times_pi: Fraction { top: Gaussian(0, count), bottom: Gaussian(1) } }
 }
 

@@ -51,8 +51,7 @@ test "every reason for withholding the value is given" {
 }
 
 test "a constant doesn't fall off" {
-  expect read_line(Rational([]), Line {}).outcome
-    == :withheld(Reasons { too_close: [], fails_to_fall_off: true })
+  expect read_line(Rational([]), Line {}).outcome == :withheld(Reasons { fails_to_fall_off: true })
 }
 
 test "both arcs give exactly the same line, and reversing negates it" (seed: Size) {

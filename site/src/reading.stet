@@ -26,11 +26,13 @@ pub data Value { times_pi: Fraction }
 
 // Why there's no value. The lists name poles, and all but the first reason are the real line's.
 pub data Reasons {
-  too_close: List<Text>,
+  too_close: List<Text> = [],
   pinched: List<Text> = [],
   no_principal_value: List<Text> = [],
   fails_to_fall_off: Bool = false,
 }
+
+pub fn Reasons.is_empty(self) -> Bool { self == Reasons {} }
 
 pub type Outcome = withheld(Reasons) | found(by_residues: Value, by_sampling: Integral)
 

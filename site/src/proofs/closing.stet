@@ -105,12 +105,12 @@ proof fn the_arc_comes_off(
   straight: Ratio,
   turn: Int,
   around_all: Ratio,
-  residues: Int,
+  residue_total: Int,
 ) {
   require is_made_of(closed, straight, turn, around_all)
-    and around_all.is_same(times_i(2 * residues))
-  require (turn == 1 or turn == -1) and (residues == 0 or residues == 1)
-  claim closed.minus(times_i(turn * residues)).is_same(straight)
+    and around_all.is_same(times_i(2 * residue_total))
+  require (turn == 1 or turn == -1) and (residue_total == 0 or residue_total == 1)
+  claim closed.minus(times_i(turn * residue_total)).is_same(straight)
 }
 
 proof fn no_difference_means_the_same(a: Ratio, b: Ratio, difference: Ratio) {
@@ -124,26 +124,24 @@ proof fn no_difference_means_the_same(a: Ratio, b: Ratio, difference: Ratio) {
 }
 
 proof fn the_loop_minus_the_arc_is_the_line(
-  value: Ratio,
   whole_loop: Ratio,
   closed: Ratio,
   straight: Ratio,
   turn: Int,
   around_all: Ratio,
-  residues: Int,
+  residue_total: Int,
 ) {
-  spec arc = times_i(turn * residues)
+  spec arc = times_i(turn * residue_total)
 
   require is_made_of(closed, straight, turn, around_all)
-    and around_all.is_same(times_i(2 * residues))
-  require (turn == 1 or turn == -1) and (residues == 0 or residues == 1)
-  require whole_loop.is_same(closed) and value.is_same(whole_loop.minus(arc))
+    and around_all.is_same(times_i(2 * residue_total))
+  require (turn == 1 or turn == -1) and (residue_total == 0 or residue_total == 1)
+  require whole_loop.is_same(closed)
 
-  claim value.is_same(straight)
+  claim whole_loop.minus(arc).is_same(straight)
 
-  // The value is the loop minus the arc, first as it's worked out, and then as it is on paper.
-  the_arc_comes_off(closed, straight, turn, around_all, residues)
+  // The arc comes off the loop as it is on paper, and so off the loop as it's worked out.
+  the_arc_comes_off(closed, straight, turn, around_all, residue_total)
   ratio.same_terms_have_the_same_sum(whole_loop, arc.negated(), closed, arc.negated())
-  sameness_carries_over(value, whole_loop.minus(arc), closed.minus(arc))
-  sameness_carries_over(value, closed.minus(arc), straight)
+  sameness_carries_over(whole_loop.minus(arc), closed.minus(arc), straight)
 }
