@@ -22,8 +22,7 @@ MISTAKES = [
     ("agreement is too loose", "wording",
      "agreement = 1e-7", "agreement = 1e-2", "wording.tests"),
     ("a pole that's too close isn't lit", "plane",
-     "class.too-close={term.half_turns() is none}", "class.too-close={term.half_turns() == 9}",
-     "pointer.tests"),
+     "class.blamed={@role == :blamed}", "class.blamed={term.half_turns() == 9}", "pointer.tests"),
     ("the zone is drawn too large", "plane",
      "length(clearance.radius)", "length(2 * clearance.radius)", "pointer.tests"),
     ("leaving the window doesn't cancel a drag", "pointer",

@@ -57,11 +57,11 @@ svg.sketching, svg.sketching * { cursor: crosshair; }
 
 .halo { color: white; }
 .halo.enclosed { color: var(--pole); }
-.halo.too-close { color: var(--alarm); }
+.halo.blamed { color: var(--alarm); }
 .zone { fill: var(--night); fill-opacity: 0.75; stroke: currentColor; stroke-width: 1; }
 .glow { fill: currentColor; opacity: 0; transition: opacity 150ms; }
 .enclosed .glow { opacity: 0.25; }
-.too-close .glow { opacity: 0.55; }
+.blamed .glow { opacity: 0.55; }
 
 .ripple { fill: none; stroke: currentColor; opacity: 0; animation: ripple 900ms ease-out; }
 @keyframes ripple { from { opacity: 1; } to { scale: 6; } }

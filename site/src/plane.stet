@@ -143,10 +143,12 @@ view Arrowheads(arrows: [Arrow]) {
 
 // The zone that the path has to keep out of, with the pole's name and winding number.
 view Halo(term: Term) {
+  live role = term.role()
+
   <g
     class="halo"
-    class.too-close={term.half_turns() is none}
-    class.enclosed={(term.half_turns() else 0) != 0}
+    class.blamed={@role == :blamed}
+    class.enclosed={@role == :enclosed}
     transform="translate({drawing.x(term.pole.at)} {drawing.y(term.pole.at)})"
     aria-hidden="true"
   >
@@ -154,7 +156,7 @@ view Halo(term: Term) {
     if term.winding is :whole(count) { <circle class="ripple" key={count} r="12"/> }
     <circle class="glow" r="22"/>
     // The line needn't keep its distance from a pole whose choice says how to pass it.
-    if not (bench.is_on_line and term.pole.at.y == 0 and term.half_turns() is not none) {
+    if not (bench.is_on_line and term.pole.at.y == 0 and @role != :blamed) {
       <circle class="zone" r={drawing.length(clearance.radius)}/>
     }
     <Label at={term.pole.at} kind={:pole}/>

@@ -18,8 +18,8 @@ test "pulling a handle over a pole withholds the value, names the pole, and then
   expect tab.has_text(role(:alert), "too close to pole B.")
   expect tab.count(css(".readout dd")) == 0
   expect windings(tab) == ["+1", "too close", "0"]
-  expect tab.texts(css(".halo.too-close")) == ["B"]
-  expect tab.attribute(css(".halo.too-close .zone"), "r") == "10"
+  expect tab.texts(css(".halo.blamed")) == ["B"]
+  expect tab.attribute(css(".halo.blamed .zone"), "r") == "10"
 
   move_to(tab, 1.8, 1.2)
   tab.pointer_up()

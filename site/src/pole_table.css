@@ -15,4 +15,4 @@
 .poles :global(tbody tr:last-child > *) { border-bottom: 0; }
 
 .enclosed { color: var(--pole); }
-.too-close { color: var(--alarm); }
+.blamed { color: var(--alarm); }

@@ -5,7 +5,7 @@ import extra/data_table
 import ./bench
 import ./complex { Complex }
 import ./notation
-import ./reading { Term }
+import ./reading { Role, Term }
 import ./wording
 
 data Row {
@@ -13,7 +13,7 @@ data Row {
   place: Text,
   order: Int,
   winding: Text,
-  half_turns: Int?,
+  role: Role,
   residue: Text,
   adds: Text,
 }
@@ -26,7 +26,7 @@ fn row_for(term: Term) -> Row {
     place: notation.decimal(Complex.at(term.pole.at)),
     order: term.pole.order,
     winding: wording.winding(term.winding),
-    half_turns: term.half_turns(),
+    role: term.role(),
     residue: notation.decimal(term.pole.residue.rounded(), digits: 3),
     adds: term.adds().map(notation.briefly) else "?",
   }
@@ -59,14 +59,15 @@ pub view PoleTable() {
     view cell(row, field) {
       match field {
         "pole" => {
-          <b class.enclosed={(row.half_turns else 0) != 0}>{row.pole}</b>
+          <b class.enclosed={row.role == :enclosed}>{row.pole}</b>
           <span class="muted">
             " at {row.place}" if row.order > 1 { ", order {row.order}" }
           </span>
         }
-        "winding" => match row.half_turns {
-          some(count) => <b class.enclosed={count != 0}>{row.winding}</b>
-          none => <b class="too-close">{row.winding}</b>
+        "winding" => {
+          <b class.enclosed={row.role == :enclosed} class.blamed={row.role == :blamed}>
+            {row.winding}
+          </b>
         }
         else => "{@table.cell_text(row, field)}"
       }

@@ -21,6 +21,10 @@ pub type Winding = whole(Int) | too_close | pinched | on_path(inside: Int)
 // One pole's part in the sum.
 pub data Term { pole: Pole, winding: Winding }
 
+// An enclosed pole counts toward the value, as one that's on the path does by half. A blamed one is
+// a reason for withholding it.
+pub type Role = outside | enclosed | blamed
+
 // Every value of the integral is an exact multiple of π.
 pub data Value { times_pi: Fraction }
 
@@ -75,6 +79,14 @@ pub fn Term.half_turns(self) -> Int? {
     :whole(count) => 2 * count
     :on_path(inside) if @pole.order == 1 => inside
     else => none
+  }
+}
+
+pub fn Term.role(self) -> Role {
+  match @half_turns() {
+    some(0) => :outside
+    some(_) => :enclosed
+    none => :blamed
   }
 }
 

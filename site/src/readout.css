@@ -33,6 +33,6 @@ dd { margin: 0; font-variant-numeric: tabular-nums; text-align: end; }
 .verdict { margin: 2px 0 0; color: var(--alarm); font-size: 0.8rem; text-align: end; }
 .verdict.agreed { color: #7fe0a8; }
 
-.too-close { padding: 2px 12px; border-inline-start: 3px solid var(--alarm); }
-.too-close strong { color: var(--alarm); }
-.too-close p { margin: 0; color: var(--muted-foreground); }
+.warnings { padding: 2px 12px; border-inline-start: 3px solid var(--alarm); }
+.warnings strong { color: var(--alarm); }
+.warnings p { margin: 0; color: var(--muted-foreground); }

@@ -111,7 +111,7 @@ view Comparison(by_residues: Value, by_sampling: Integral) {
 view Warnings(why: Reasons) {
   live distance = F64(clearance.radius) / F64(steps_per_unit)
 
-  <div class="too-close" role="alert">
+  <div class="warnings" role="alert">
     if not why.too_close.is_empty() {
       <strong>"The path is too close to {wording.poles(why.too_close)}."</strong>
       <p>

@@ -31,10 +31,10 @@ test "the warning names every pole that's too close, and no other" {
   ]
   tab = open_scene(marks.join("_"), path: square)
   expect reasons(tab) == ["The path is too close to poles A, C+E and D."]
-  expect tab.has_text(css(".readout .too-close"), "Keep at least 0.1 away")
+  expect tab.has_text(css(".readout .warnings"), "Keep at least 0.1 away")
   expect shown_value(tab) == "withheld" and tab.count(css(".curve.withheld")) == 1
   expect windings(tab) == ["too close", "+1", "too close", "too close", "+1"]
-  expect tab.texts(css(".halo.too-close")) == ["A", "C+E", "D"]
+  expect tab.texts(css(".halo.blamed")) == ["A", "C+E", "D"]
   expect adds(tab).map(share => share == "?") == [true, false, true, true, false]
 }
 

@@ -140,6 +140,19 @@ test "poles at one place pinch the path if their choices differ, unless they're 
   expect tab.texts(css("tbody tr > :first-child")) == ["C at i"] and line(tab) == "πi"
 }
 
+test "the plane and the table agree on which poles are enclosed, and which are blamed" {
+  counted = "p.0.-3000.1000.1_p.1.-3000.-1000.1_p.2.-2000.0.1.principal"
+  blamed = "p.3.-1000.0.2.principal_p.4.1000.0.1.plus_p.5.1000.0.1.minus_p.6.2000.0.1"
+  tab = open_scene("{counted}_{blamed}", is_on_line: true)
+  expect tab.texts(css(".halo.enclosed")) == ["A ↺ +1", "C"]
+  expect tab.texts(css("tbody .enclosed")) == ["A", "+1", "C", "on the path"]
+  expect tab.texts(css(".halo.blamed")) == ["D", "E+F", "G"]
+  expect tab.texts(css("tbody .blamed")) == ["on the path", "pinched", "too close"]
+
+  // Only C is on the axis with a choice that lets the line pass, so only C has no zone.
+  expect tab.texts(css(".halo:not(:has(.zone))")) == ["C"]
+}
+
 test "no choice helps a pole that's just off the axis, or matters to one that's clear of it" {
   tab = open_scene("p.0.1000.99.1.plus_p.1.0.-1000.1", is_on_line: true)
   expect line(tab) == "withheld" and reasons(tab) == ["The path is too close to pole A."]

@@ -62,7 +62,7 @@ fn Session.look(edit self) {
   in_the_way = poles.filter(pole => pole.is_blamed).map(pole => pole.name)
   expect @tab.texts(css("tbody tr > :first-child b")) == poles.map(pole => pole.name)
   expect windings(@tab) == poles.map(pole => pole.winding)
-  expect @tab.texts(css(".halo.too-close")).sorted() == in_the_way
+  expect @tab.texts(css(".halo.blamed")).sorted() == in_the_way
   expect blamed(@tab) == in_the_way
 
   expect @tab.has_text(css(".readout"), "doesn’t fall off") == now.fails_to_fall_off()
