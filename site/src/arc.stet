@@ -4,7 +4,7 @@ import math { pi }
 import ./complex { Complex }
 import ./detours { SidedPole }
 import ./drawing { Arrow }
-import ./grid { Point, steps_per_unit }
+import ./grid { FinePoint, Point }
 import ./line { Line }
 
 // These are in grid steps. The arc reaches past the board, and stays just inside the picture.
@@ -23,7 +23,7 @@ pub fn Figure.new(poles: [SidedPole], along: Line) -> Figure {
     angle = pi * F64(i) / F64(edges_in_arc)
     across = if angle < pi / 2.0 { half_width } else { -half_width }
     up = height * F64(along.arc.turn)
-    nearest(Complex { re: across * angle.cos().abs().pow(power), im: up * sine(i).pow(power) })
+    nearest(FinePoint { x: across * angle.cos().abs().pow(power), y: up * sine(i).pow(power) })
   })
 
   var arrows = List<Arrow>()
@@ -46,7 +46,7 @@ fn sine(i: Int) -> F64 {
   (pi * F64(min(i, edges_in_arc - i)) / F64(edges_in_arc)).sin()
 }
 
-fn nearest(steps: Complex) -> Point { (steps / F64(steps_per_unit)).nearest_point() }
+fn nearest(place: FinePoint) -> Point { Complex.at_fine(place).nearest_point() }
 
 // The arc stands for one at infinity, so it has to be seen to hold every pole on its side. It's an
 // ellipse at 1, and swells into the picture's corners as this falls.

@@ -1,5 +1,6 @@
-import ./grid { Point, reach, steps_per_unit }
+import ./grid { FinePoint, Point, in_units, nearest_coordinate }
 
+// A place in the plane is in the units on its axes. One in grid steps is a Point or a FinePoint.
 pub data Complex { re: F64 = 0.0, im: F64 = 0.0 }
 pub Complex is vector
 
@@ -20,13 +21,13 @@ pub fn Complex.direction(self) -> Complex {
 }
 
 pub fn Complex.at(point: Point) -> Complex {
-  Complex { re: F64(point.x), im: F64(point.y) } / F64(steps_per_unit)
+  Complex { re: in_units(F64(point.x)), im: in_units(F64(point.y)) }
+}
+
+pub fn Complex.at_fine(point: FinePoint) -> Complex {
+  Complex { re: in_units(point.x), im: in_units(point.y) }
 }
 
 pub fn Complex.nearest_point(self) -> Point {
-  steps = self * F64(steps_per_unit)
-  Point {
-    x: steps.re.round().to_int_clamped(-reach, reach),
-    y: steps.im.round().to_int_clamped(-reach, reach),
-  }
+  Point { x: nearest_coordinate(@re), y: nearest_coordinate(@im) }
 }

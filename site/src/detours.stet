@@ -1,8 +1,7 @@
 // The real axis, bent around the poles that are on it so as to leave each on its chosen side.
 import math { pi }
 
-import ./complex { Complex }
-import ./grid { Point }
+import ./grid { FinePoint, Point }
 import ./line { Line, Side }
 import ./rational { Rational }
 
@@ -19,8 +18,8 @@ pub fn sided_poles(function: Rational, along: Line) -> List<SidedPole> {
   function.poles.map(pole => SidedPole { at: pole.at, side: along.side(function.marks, pole.at) })
 }
 
-// The corners of the path from `-end` to `end`. Those and `widest` are all in grid steps.
-pub fn corners(poles: [SidedPole], widest: F64, end: F64) -> List<Complex> {
+// The corners of the path from `-end` to `end`. That and `widest` are in grid steps.
+pub fn corners(poles: [SidedPole], widest: F64, end: F64) -> List<FinePoint> {
   var detours = List<Detour>(), places: List<F64> = [-end, end]
   for pole in poles {
     side = pole.side else continue
@@ -35,7 +34,7 @@ pub fn corners(poles: [SidedPole], widest: F64, end: F64) -> List<Complex> {
 
   // Detours that overlap go the same way, and merge into one.
   places.sorted()
-    .map(x => Complex { re: x, im: bulge(detours, x, :below) - bulge(detours, x, :above) })
+    .map(x => FinePoint { x, y: bulge(detours, x, :below) - bulge(detours, x, :above) })
 }
 
 // A detour goes at most halfway to a pole that's on another side, so it passes over none.

@@ -3,26 +3,26 @@ import ./helpers { point }
 test "a detour is a half circle that dips under a pole which counts as above" {
   (side, dip) = each((Side.above, -200.0), (Side.below, 200.0))
   path = corners([SidedPole { at: point(1, 0), side }], 200.0, 4000.0)
-  expect path[0] == Complex { re: -4000.0 } and path[path.size - 1] == Complex { re: 4000.0 }
+  expect path[0] == FinePoint { x: -4000.0 } and path[path.size - 1] == FinePoint { x: 4000.0 }
   for corner in path[1..path.size - 1] {
-    expect (corner - Complex { re: 1000.0 }).abs().is_near(200.0, 1e-6)
+    expect (corner - FinePoint { x: 1000.0 }).length().is_near(200.0, 1e-6)
   }
 
-  expect path[path.size / 2].im.is_near(dip, 1e-6)
+  expect path[path.size / 2].y.is_near(dip, 1e-6)
 }
 
 test "there's no detour for a pole that's off the axis, is on the path or has no side" {
   side = each(some(Side.on_path), none)
   poles = [SidedPole { at: point(0, 0.1), side: :above }, SidedPole { at: point(1, 0), side }]
-  expect corners(poles, 200.0, 4000.0) == [Complex { re: -4000.0 }, Complex { re: 4000.0 }]
+  expect corners(poles, 200.0, 4000.0) == [FinePoint { x: -4000.0 }, FinePoint { x: 4000.0 }]
 }
 
 type Place = Int where -6 <= it <= 6
 
-fn height_at(path: [Complex], x: F64) -> F64 {
-  next = path.find_where(corner => corner.re > x) else panic("the path ends too soon")
+fn height_at(path: [FinePoint], x: F64) -> F64 {
+  next = path.find_where(corner => corner.x > x) else panic("the path ends too soon")
   (from, to) = (path[next - 1], path[next])
-  from.im + (to.im - from.im) * (x - from.re) / (to.re - from.re)
+  from.y + (to.y - from.y) * (x - from.x) / (to.x - from.x)
 }
 
 test "every pole is left on its own side, however they crowd" (

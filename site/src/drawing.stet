@@ -1,7 +1,7 @@
 // Converts between the plane and its picture, whose y points down.
 import ./complex { Complex }
 import ./contour { Contour }
-import ./grid { Point, steps_per_unit }
+import ./grid { Point, in_units, nearest_coordinate }
 import ./spline { span }
 
 // The picture has the origin in its middle.
@@ -9,7 +9,8 @@ pub const width = 800.0
 pub const height = 600.0
 pub const unit = 100.0
 
-pub fn length(steps: Int) -> F64 { F64(steps) * unit / F64(steps_per_unit) }
+// Scaling first leaves just one rounding, so 7 steps print as 0.7 and not 0.7000000000000001.
+pub fn length(steps: Int) -> F64 { in_units(F64(steps) * unit) }
 pub fn x(point: Point) -> F64 { length(point.x) }
 pub fn y(point: Point) -> F64 { length(-point.y) }
 
@@ -21,7 +22,7 @@ pub fn point_under(event: PointerEvent) -> Point {
 }
 
 pub fn steps_across(pixels: F64, event: PointerEvent) -> Int {
-  Complex { re: pixels / event.width * width / unit }.nearest_point().x
+  nearest_coordinate(pixels / event.width * width / unit)
 }
 
 // The `points` of an SVG polygon.

@@ -8,6 +8,14 @@ pub const reach = 16_000
 
 pub type Coordinate = Int where -reach <= it <= reach
 
+// These convert a length or a coordinate between grid steps and the plane's units.
+pub fn in_units(steps: F64) -> F64 { steps / F64(steps_per_unit) }
+pub fn in_steps(units: F64) -> F64 { units * F64(steps_per_unit) }
+
+pub fn nearest_coordinate(units: F64) -> Coordinate {
+  in_steps(units).round().to_int_clamped(-reach, reach)
+}
+
 // x is the real part and y is the imaginary part, so y points up.
 pub data Point { x: Coordinate, y: Coordinate }
 
@@ -24,6 +32,13 @@ pub fn Point.squared_distance(self, other: Point) -> Int {
 pub fn Point.is_within(self, distance: Int, other: Point) -> Bool {
   @squared_distance(other) <= distance * distance
 }
+
+// A place or an offset that's in grid steps, as a Point is, but may fall between them.
+pub data FinePoint { x: F64 = 0.0, y: F64 = 0.0 }
+pub FinePoint is vector
+
+pub fn Point.fine(self) -> FinePoint { FinePoint { x: F64(@x), y: F64(@y) } }
+pub fn FinePoint.length(self) -> F64 { (@x * @x + @y * @y).sqrt() }
 
 // The board is the part of the plane where things can be placed, all of which is on the screen.
 pub const board_x = 3900

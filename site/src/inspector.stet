@@ -1,7 +1,7 @@
 // The bar under the plane, which edits whatever is selected.
 import ./bench
 import ./commands
-import ./grid { Point, board_x, board_y, steps_per_unit }
+import ./grid { Point, board_x, board_y, in_steps, in_units }
 import ./marks { Mark, highest_order }
 import ./pen
 import ./scene { Piece }
@@ -56,7 +56,7 @@ view Part(label: Str, steps: Int, limit: Int, on.enter: Int) {
   task follow_the_plane {
     restart on steps
 
-    @text = "{in_units(steps)}"
+    @text = "{in_units(F64(steps))}"
     @is_wrong = false
   }
 
@@ -64,7 +64,7 @@ view Part(label: Str, steps: Int, limit: Int, on.enter: Int) {
     typed = parse_steps(@text, limit)
     @is_wrong = typed is none
     rounded = typed else return
-    @text = "{in_units(rounded)}"
+    @text = "{in_units(F64(rounded))}"
     on.enter(rounded)
   }
 
@@ -80,16 +80,14 @@ view Part(label: Str, steps: Int, limit: Int, on.enter: Int) {
   </label>
   if @is_wrong {
     <p class="problem" role="alert">
-      "{label} has to be a number from −{in_units(limit)} to {in_units(limit)}."
+      "{label} has to be a number from −{in_units(F64(limit))} to {in_units(F64(limit))}."
     </p>
   }
 }
 
-fn in_units(steps: Int) -> F64 { F64(steps) / F64(steps_per_unit) }
-
 fn parse_steps(text: Str, limit: Int) -> Int? {
   number = try text.trim().replace("−", "-").replace(",", ".").to_float()
-  (number * F64(steps_per_unit)).round().to_int(low: -limit, high: limit)
+  in_steps(number).round().to_int(low: -limit, high: limit)
 }
 
 view OrderChoice(mark: Mark) {

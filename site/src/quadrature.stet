@@ -2,7 +2,7 @@
 // numbers, which is what makes it a check on them.
 import ./complex { Complex }
 import ./detours { SidedPole }
-import ./grid { Point, steps_per_unit }
+import ./grid { FinePoint, Point, in_units }
 import ./line { Side }
 import ./marks { Factors }
 
@@ -24,7 +24,7 @@ const most_halvings = 8
 const far = 16_000.0
 const tail_panels = 16
 
-// A wide detour keeps to where f is small, so that less is lost to rounding.
+// A wide detour keeps to where f is small, so less is lost to rounding. This is in grid steps.
 const widest_detour = 1000.0
 
 // An edge of the line is cut short near the poles, and then needs fewer halvings.
@@ -99,13 +99,12 @@ fn near_part(factors: Factors, poles: [SidedPole]) -> PartialSum {
   total
 }
 
-// Cuts an edge, which is in grid steps, until each part is short beside its distance from the
-// poles.
-fn graded(factors: Factors, poles: [SidedPole], from: Complex, to: Complex) -> PartialSum {
+// Cuts an edge until each part is short beside its distance from the poles.
+fn graded(factors: Factors, poles: [SidedPole], from: FinePoint, to: FinePoint) -> PartialSum {
   middle = (from + to) / 2.0
-  nearest = poles.min_by(pole => (in_steps(pole.at) - middle).abs()) else panic("f falls off")
-  origin = in_steps(nearest.at)
-  if 2.0 * (to - from).abs() > (origin - middle).abs() {
+  nearest = poles.min_by(pole => (pole.at.fine() - middle).length()) else panic("f falls off")
+  origin = nearest.at.fine()
+  if 2.0 * (to - from).length() > (origin - middle).length() {
     return graded(factors, poles, from, middle) + graded(factors, poles, middle, to)
   }
 
@@ -115,11 +114,9 @@ fn graded(factors: Factors, poles: [SidedPole], from: Complex, to: Complex) -> P
     shifted[Point { x: place.x - nearest.at.x, y: place.y - nearest.at.y }] = power
   }
 
-  (start, end) = ((from - origin) / F64(steps_per_unit), (to - origin) / F64(steps_per_unit))
+  (start, end) = (Complex.at_fine(from - origin), Complex.at_fine(to - origin))
   refined(shifted, start, end, sampled(shifted, start, end), line_halvings)
 }
-
-fn in_steps(point: Point) -> Complex { Complex { re: F64(point.x), im: F64(point.y) } }
 
 // Integrates f(x) + f(-x) from `far` to infinity. With x = far / t, that's smooth for t from 0
 // to 1.
@@ -129,7 +126,7 @@ fn tails(factors: Factors) -> PartialSum {
   for panel in 0..tail_panels {
     for (place, weight) in rule {
       t = (F64(2 * panel + 1) + place) * half
-      x = far / F64(steps_per_unit) / t
+      x = in_units(far) / t
       for re in [x, -x] {
         value = value_at(factors, Complex { re }) * (x / t * half * weight)
         total += PartialSum { value, size: value.abs() }

@@ -2,7 +2,7 @@
 import ./bench
 import ./clearance
 import ./closing { falloff }
-import ./grid { steps_per_unit }
+import ./grid { in_units }
 import ./notation
 import ./quadrature { Integral }
 import ./reading { Reasons, Value }
@@ -109,7 +109,7 @@ view Comparison(by_residues: Value, by_sampling: Integral) {
 }
 
 view Warnings(why: Reasons) {
-  live distance = F64(clearance.radius) / F64(steps_per_unit)
+  live distance = in_units(F64(clearance.radius))
 
   <div class="warnings" role="alert">
     if not why.too_close.is_empty() {
