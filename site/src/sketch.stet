@@ -40,20 +40,30 @@ pub fn contour_along(stroke: [Point], function: Rational) -> Contour {
   claim if fails and not is_safe(stroke, function) { fails Refusal.too_short }
 
   guide = Guide(stroke) else fail Refusal.too_short
-  plain = guide.traced(most_handles, []) else fail Refusal.too_short
+  poles = function.poles.map(pole => pole.at)
+  if is_safe(stroke, function) {
+    return steered(guide, stroke, poles) else fail why_not_steered(guide, stroke, poles)
+  }
 
   // A loop that isn't safe is still steered past the poles that it isn't too close to, if it can
   // be.
-  is_promised = is_safe(stroke, function)
-  poles = function.poles.map(pole => pole.at).filter(at => is_promised or not grazes(stroke, at))
+  steered(guide, stroke, poles.filter(at => not grazes(stroke, at))) else guide.smoothed
+}
+
+// A path that passes these poles as the stroke's loop does, or none if no budget gives one.
+fn steered(guide: Guide, stroke: [Point], poles: [Point]) -> Contour? {
   for budget in budgets {
     drawn = guide.traced(budget, poles) else continue
     if passes_alike(drawn.path(), stroke, poles) { return drawn }
   }
 
-  if not is_promised { return plain }
-  if passes_alike(guide.points, stroke, poles) { fail Refusal.too_winding }
-  fail Refusal.past_the_edge
+  none
+}
+
+// If the guide itself passes the poles well, there were only too few handles to follow it.
+// Otherwise it went wrong in being pressed onto the board.
+fn why_not_steered(guide: Guide, stroke: [Point], poles: [Point]) -> Refusal {
+  if passes_alike(guide.points, stroke, poles) { :too_winding } else { :past_the_edge }
 }
 
 // Says that the path keeps clear of these poles, and winds around each as the stroke's loop does.

@@ -1,7 +1,7 @@
 // Proposes handles for a stroke. It works in floats, so sketch.stet checks what it proposes.
 import ./clearance { edge_grazes }
 import ./complex { Complex }
-import ./contour { Contour, Handles, most_handles }
+import ./contour { Contour, Handles, fewest_handles, most_handles }
 import ./grid { Point, nearest_on_board }
 import ./spline { Handle, span }
 import ./winding { winding_number }
@@ -12,19 +12,28 @@ const shortest_stroke = 0.8
 const least_spacing = 0.25
 const most_spacing = 1.2
 
+// This is one grid step. Rounding can leave a straight line's points almost that far off it.
+const grid_rounding = 0.001
+
 // A stroke whose ends are further apart than this was left open, and gets a corner at each.
 const widest_smooth_gap = 0.5
 
 // A stretch that's this much longer than its chord has bent by about a fifth of a turn.
 const bent_ratio = 1.07
 
-// A stroke's loop without its tremors, and pressed onto the board. It ends with its first point.
-pub type Guide { pub readonly points: List<Point> }
+pub type Guide {
+  // A stroke's loop without its tremors, and pressed onto the board. Like any path, it closes from
+  // its last point to its first.
+  pub readonly points: List<Point>,
+
+  // The closest smooth fit to those points, which takes no notice of the poles.
+  pub readonly smoothed: Contour,
+}
 
 // A handle that's at one of the guide's points.
 data Knot { index: Int, is_corner: Bool = false }
 
-// Returns none if the stroke is too short to be a loop.
+// Returns none if the stroke is too short to be a loop, or too slight for the fewest handles.
 pub fn Guide.new(stroke: [Point]) -> Guide? {
   var steady: List<Point> = [try stroke.first()]
   for at in stroke {
@@ -37,7 +46,9 @@ pub fn Guide.new(stroke: [Point]) -> Guide? {
   }
 
   if length_of(points) < shortest_stroke { return none }
-  Guide { points: points + [points[0]] }
+  knots = spaced_out(points, most_handles)
+  if knots.size < fewest_handles { return none }
+  Guide { points, smoothed: Contour { handles: handles_at(points, knots) } }
 }
 
 // An edge's start, and then the nearest places on the board to whatever part of it is outside.
@@ -56,19 +67,20 @@ fn pressed_onto_board(from: Point, to: Point) -> List<Point> {
 // Smooths the stroke with up to `budget` handles, and then adds handles and corners wherever that
 // passes a pole differently. Returns none if it takes too few handles, or too many.
 pub fn Guide.traced(self, budget: Int, poles: [Point]) -> Contour? {
-  var knots = spaced_out(@points[..@points.size - 1], budget)
+  var knots = spaced_out(@points, budget)
   loop {
-    handles = try Handles.of(knots.map(knot => Handle {
-      at: @points[knot.index],
-      is_corner: knot.is_corner,
-    }))
-
+    handles = try Handles.of(handles_at(@points, knots))
     astray = @first_span_astray(knots, handles, poles) else return Contour { handles }
     knots = try @mended(knots, astray)
   }
 }
 
-// Picks knots, which are as close as the budget allows only where the stroke bends sharply.
+fn handles_at(points: [Point], knots: [Knot]) -> List<Handle> {
+  knots.map(knot => Handle { at: points[knot.index], is_corner: knot.is_corner })
+}
+
+// Picks up to `budget` knots, which are as close as that allows only where the stroke bends
+// sharply.
 fn spaced_out(stroke: [Point], budget: Int) -> List<Knot> {
   spacing = max(least_spacing, length_of(stroke) / F64(budget - 1))
   var knots: List<Knot> = [Knot { index: 0 }]
@@ -95,9 +107,11 @@ fn spaced_out(stroke: [Point], budget: Int) -> List<Knot> {
   knots
 }
 
-// The guide's points from one knot to the next, with both of those.
-fn Guide.stretch(self, knots: [Knot], after: Size) -> [Point] {
-  @points[knots[after].index..=(knots.get(after + 1)?.index else @points.size - 1)]
+// The guide's points from one knot to the next, with both of those. The first knot is at its start.
+fn Guide.stretch(self, knots: [Knot], after: Size) -> List<Point> {
+  start = knots[after].index
+  if knots.get(after + 1) is some(next) { return @points[start..=next.index] }
+  @points[start..] + [@points[0]]
 }
 
 // A span is astray if it's too close to a pole, or if there's one between it and its stretch.
@@ -117,19 +131,24 @@ fn Guide.first_span_astray(self, knots: [Knot], handles: [Handle], poles: [Point
 }
 
 // Brings one span nearer to its stretch. A bent stretch gets a knot where it's furthest from its
-// chord, and a straight one gets a corner at each end. Returns none if there's no more to be done.
+// chord, if there's room for one. Otherwise it gets a corner at each end, which makes the span its
+// chord. Returns none if there's no more to be done.
 fn Guide.mended(self, take knots: List<Knot>, after: Size) -> List<Knot>? {
   (stretch, next) = (@stretch(knots, after), (after + 1) % knots.size)
   gaps = stretch.map(at => distance_to_edge(stretch[0], stretch[stretch.size - 1], at))
   widest = try gaps.max()
-  is_straight = knots[after].is_corner and knots[next].is_corner
-  if knots.size < most_handles and widest > if is_straight { 0.001 } else { tremor } {
+  is_between_corners = knots[after].is_corner and knots[next].is_corner
+
+  // Between two corners the span is the chord, so only another corner can bring it any nearer, and
+  // even a slight bend is worth one.
+  is_bent = widest > if is_between_corners { grid_rounding } else { tremor }
+  if is_bent and knots.size < most_handles {
     index = knots[after].index + try gaps.find(widest)
-    knots.insert(after + 1, Knot { index, is_corner: is_straight })
+    knots.insert(after + 1, Knot { index, is_corner: is_between_corners })
     return knots
   }
 
-  if is_straight { return none }
+  if is_between_corners { return none }
   for end in [after, next] { knots[end].is_corner = true }
   knots
 }
