@@ -8,8 +8,7 @@ import ./winding { turns, winding_number }
 // A circle has this radius in grid steps, which is 0.5, unless something is in its way.
 const widest = 500
 
-// What leaves no room for a circle.
-pub type Obstacle = edge | other_pole
+pub type Refusal = near_the_edge | near_another_pole
 
 // Rounded to whole steps, with a tie going down, half the distance is at least this radius.
 fn is_within_halfway(radius: Int, center: Point, other: Point) -> Bool {
@@ -39,11 +38,11 @@ pub fn circle_around(center: Point, placed: [Mark]) -> Contour {
   radius = min(wanted, largest_radius(radius => ring_fits(center, radius)))
   circle = Contour { handles: ring(center, radius) }
   path = circle.path()
-  if radius < wanted and grazes(path, center) { fail Obstacle.edge }
+  if radius < wanted and grazes(path, center) { fail Refusal.near_the_edge }
 
   // The curve is worked out in floats and rounded to the grid, so its turns are counted to be sure.
   if winding_number(path, center) != 1 or others.any(at => winding_number(path, at) != 0) {
-    fail Obstacle.other_pole
+    fail Refusal.near_another_pole
   }
 
   circle

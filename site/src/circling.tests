@@ -39,9 +39,9 @@ test "near the edge, the circle shrinks only as far as its handles need" {
   expect radius_among([pole(0, 0, sign * 2.468)]) == 499
   expect radius_among([pole(0, sign * 3.6, 2.7)]) == 231
   expect has_value([pole(0, sign * 3.79, sign * 2.8)])
-  expect radius_among([pole(0, sign * 3.8, 0)]) fails Obstacle.edge
-  expect radius_among([pole(0, 0, sign * 2.85)]) fails Obstacle.edge
-  expect radius_among([pole(0, sign * 3.9, sign * 2.9)]) fails Obstacle.edge
+  expect radius_among([pole(0, sign * 3.8, 0)]) fails Refusal.near_the_edge
+  expect radius_among([pole(0, 0, sign * 2.85)]) fails Refusal.near_the_edge
+  expect radius_among([pole(0, sign * 3.9, sign * 2.9)]) fails Refusal.near_the_edge
 }
 
 test "a circle fits between any two poles that are over 0.001 apart" {
@@ -49,7 +49,7 @@ test "a circle fits between any two poles that are over 0.001 apart" {
     for y in -12..=12 {
       placed = [pole(0, 1, -1), pole(1, 1.0 + F64(x) / 1000.0, -1.0 + F64(y) / 1000.0)]
       if x.abs() + y.abs() == 1 {
-        expect radius_among(placed) fails Obstacle.other_pole
+        expect radius_among(placed) fails Refusal.near_another_pole
       } else {
         expect radius_among(placed) > 0
       }
@@ -89,8 +89,8 @@ test "each pole of a generated scene gets its circle, which gives its own contri
   function = Rational(placed)
   for mark in placed.filter(mark => mark.name.kind == :pole) {
     (wanted, room) = radius_and_room(mark.at, function)
-    circle = circle_around(mark.at, placed) catch obstacle {
-      expect if obstacle == :edge { room < min(wanted, 105.0) } else { wanted < 0.6 }
+    circle = circle_around(mark.at, placed) catch refusal {
+      expect if refusal == :near_the_edge { room < min(wanted, 105.0) } else { wanted < 0.6 }
       continue
     }
 

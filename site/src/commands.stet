@@ -96,8 +96,8 @@ fn selected_pole() -> Mark? {
 
 fn circle_selected() {
   pole = selected_pole() else return
-  next = bench.scene.circled(pole) catch obstacle {
-    toasts.show(wording.no_circle(pole.name, obstacle))
+  next = bench.scene.circled(pole) catch refusal {
+    toasts.show(wording.no_circle(pole.name, refusal))
     return
   }
 

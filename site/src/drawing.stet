@@ -40,7 +40,12 @@ pub fn arrows(curve: Contour) -> List<Arrow> {
     stretch = span(curve.handles, index)
     if stretch.size < fewest_edges_for_arrow { continue }
     middle = stretch.size / 2
-    forward = Complex.at(stretch[middle + 1]) - Complex.at(stretch[stretch.size - middle - 1])
+
+    // These two mirror each other about the span's halfway point, whether it has an odd or an even
+    // number of edges. So the chord between them runs the way that the curve does there.
+    ahead = middle + 1
+    behind = stretch.size - ahead
+    forward = Complex.at(stretch[ahead]) - Complex.at(stretch[behind])
     heading = if curve.is_reversed { -forward } else { forward }
     found.push(Arrow { at: stretch[middle], degrees: -heading.angle().to_degrees().round() })
   }

@@ -48,6 +48,7 @@ pub fn Tape.runs(self) -> List<Run> {
 }
 
 fn step(x: Int, height: F64) -> Text {
-  y = (0.0 - height).round_to(3)
+  // In the picture, y points down.
+  y = (-height).round_to(3)
   "{x},{y} {x + 1},{y} "
 }

@@ -1,5 +1,5 @@
 // The sentences that the page builds from its results.
-import ./circling { Obstacle }
+import ./circling
 import ./complex { Complex }
 import ./contour { most_handles }
 import ./course { Position }
@@ -8,7 +8,7 @@ import ./marks { Name }
 import ./notation
 import ./quadrature { Integral }
 import ./reading { Winding }
-import ./sketch { Refusal }
+import ./sketch
 
 // The two methods agree if they're within this, or within this share of a value that's over 1.
 const agreement = 1e-7
@@ -79,14 +79,14 @@ pub fn subject(name: Name) -> Text {
   "{if name.kind == :pole { "Pole" } else { "Zero" }} {name.short()}"
 }
 
-pub fn no_circle(pole: Name, obstacle: Obstacle) -> Text {
-  match obstacle {
-    :edge => "{subject(pole)} is too near the edge for a circle. Move it further in."
-    :other_pole => "{subject(pole)} is too near another pole for a circle. Move them apart."
+pub fn no_circle(pole: Name, refusal: circling.Refusal) -> Text {
+  match refusal {
+    :near_the_edge => "{subject(pole)} is too near the edge for a circle. Move it further in."
+    :near_another_pole => "{subject(pole)} is too near another pole for a circle. Move them apart."
   }
 }
 
-pub fn no_path(refusal: Refusal) -> Text {
+pub fn no_path(refusal: sketch.Refusal) -> Text {
   match refusal {
     :too_short => "That was too short to be a loop. Hold down while you draw one."
     :too_winding =>
