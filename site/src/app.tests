@@ -1,6 +1,6 @@
 import test_tabs { css, open_tab }
 
-import ./steps { comparison, first_value, shown_value }
+import ./steps { checked_value, comparison, first_value, logged, move_to, press_at, shown_value }
 
 with test_tabs
 
@@ -24,6 +24,20 @@ test "the first screen shows the function, each residue and both values" {
   expect tab.texts(css(".value")) == ["= (2 + 4i)π/5"]
   expect comparison(tab) == ["1.256637 + 2.513274i", "1.256637 + 2.513274i"]
   expect tab.has_text(css(".verdict"), "They agree.")
+}
+
+test "the README's example goes as it says" {
+  tab = open_tab("/")
+  press_at(tab, 0.6, 0.2)
+  var seen: List<Text> = [checked_value(tab)]
+  for step in 1..=20 {
+    move_to(tab, 0.6 + 0.07 * F64(step), 0.2 + 0.04 * F64(step))
+    if seen.last() != shown_value(tab) { seen.push(checked_value(tab)) }
+  }
+
+  tab.pointer_up()
+  expect seen == [first_value, "withheld", "= 2π"] and checked_value(tab) == "= 2π"
+  expect logged(tab) == ["Pole B: winding 0 → +1. Jumped by (8 − 4i)π/5"]
 }
 
 test "the help lists the keys, which do nothing while it's open" {
