@@ -18,7 +18,8 @@ MISTAKES = [
     ("the warning names only the first pole", "readout",
      "wording.poles(why.too_close)", "wording.poles(why.too_close[..1])", "readout.tests"),
     ("a hop between lobes isn't logged", "jumps",
-     "if from != to =>", "if from.abs() != to.abs() =>", "jumps.tests", "causes_between"),
+     "if from != to =>", "if from.level().abs() != to.level().abs() =>", "jumps.tests",
+     "causes_between"),
     ("agreement is too loose", "wording",
      "agreement = 1e-7", "agreement = 1e-2", "wording.tests"),
     ("a pole that's too close isn't lit", "plane",
