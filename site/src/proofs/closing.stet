@@ -140,8 +140,12 @@ proof fn the_loop_minus_the_arc_is_the_line(
 
   claim whole_loop.minus(arc).is_same(straight)
 
-  // The arc comes off the loop as it is on paper, and so off the loop as it's worked out.
+  // On paper, the loop minus the arc is the line.
   the_arc_comes_off(closed, straight, turn, around_all, residue_total)
+
+  // The loop that's worked out is the same number, so the same goes for it.
   ratio.same_terms_have_the_same_sum(whole_loop, arc.negated(), closed, arc.negated())
+
+  // Those two together give the claim.
   sameness_carries_over(whole_loop.minus(arc), closed.minus(arc), straight)
 }
